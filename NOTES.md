@@ -1,0 +1,18 @@
+# Notes
+
+## Open questions about the spec
+- "The map alone must settle the order of events." Does that cover the way he walked between two
+  spills? We took it to mean the order, and gave each porch one flight of steps, so that the way
+  follows too, give or take which side of an object he passed.
+- The spec's route runs "from screen door to rake to hammock to hydrangea". We took that as an
+  example. All four are on every map, but only the screen door is on every route.
+
+## Rules that must always hold
+1. If I rank the warm patches from the slowest cricket to the fastest, I get the order in which
+   Father spilled the soup. There are no ties.
+2. I can tell the patches apart, and tell which object each belongs to. No patch is a false one.
+3. Every cricket's number, and every contour line, follows from the cooling model in the key.
+4. Father's route never passes through a wall or a railing.
+5. The answers at the foot of the page agree with the map.
+6. I can read the page: no cricket hides another or an object, and no text runs out of its place.
+7. Every page has its steps, swing, roller skate and dog, and a new run gives a new house.
