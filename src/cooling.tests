@@ -1,0 +1,26 @@
+const evening = Weather { air_degrees: 55, breeze: :east }
+const origin = Point { x: 0, y: 0 }
+
+test "Dolbear's law gives 60 chirps at 55 degrees, and 220 at 95" {
+  expect evening.chirps_at([], origin) == 60
+  expect evening.chirps_at([Spill { at: origin, age: 0 }], origin) == 220
+}
+
+test "a spill loses a tenth of its warmth each minute" (age: Age) {
+  expect F64(evening.chirps_after(age)) == (60.0 + 160.0 * 0.9.powi(age)).round()
+}
+
+test "warmth is gone 9 feet downwind and 6 feet upwind, and is a quarter at half way" {
+  spills = [Spill { at: origin, age: 0 }]
+  expect evening.warmth_at(spills, Point(179, 0)) > 0
+  expect evening.warmth_at(spills, Point(180, 0)) == 0
+  expect evening.warmth_at(spills, Point(-119, 0)) > 0
+  expect evening.warmth_at(spills, Point(-120, 0)) == 0
+  expect evening.warmth_at(spills, Point(90, 0)) == 10 * degree
+  expect evening.warmth_at(spills, Point(-60, 0)) == 10 * degree
+}
+
+test "overlapping patches add up" {
+  spills = [Spill { at: Point(-90, 0), age: 0 }, Spill { at: Point(60, 0), age: 1 }]
+  expect evening.warmth_at(spills, origin) == 19 * degree
+}
