@@ -1,0 +1,30 @@
+// These tests run the real main on a simulated machine.
+import server/scenarios { CommandResult, read_file, run_command }
+
+fn with_tool(scene: fn()) { scenarios.run(main, autostart: false, files: [], scene) }
+
+test "a seed repeats its page, whether it's printed or saved" with scenarios {
+  with_tool(() => {
+    printed = run_command("--seed 9").stdout
+    expect printed.starts_with("<svg ") and printed.ends_with("</svg>\n")
+    expect run_command("-s 9 -o page.svg") == CommandResult {}
+    expect read_file("page.svg") == printed
+    expect run_command("-s 9 -o -").stdout == printed
+  })
+}
+
+test "each run without a seed gives a new page" with scenarios {
+  with_tool(() => { expect run_command("").stdout != run_command("").stdout })
+}
+
+test "a bad seed, or a file that can't be saved, is reported" with scenarios {
+  with_tool(() => {
+    for seed in ["soup", "-1", "4294967296"] {
+      refused = run_command("--seed {seed}")
+      expect refused.exit_code == 2 and refused.stdout == "" and refused.stderr.contains("--seed")
+    }
+
+    unsaved = run_command("-o missing/page.svg")
+    expect unsaved.exit_code == 1 and unsaved.stderr.contains("no such file or folder")
+  })
+}
