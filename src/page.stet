@@ -4,6 +4,7 @@ import ./draw_map
 import ./geometry { Point, Rect, map_area }
 import ./ink
 import ./puzzle { Puzzle }
+import ./typeset { Column, Style }
 
 const art: Html = embed "art.svg"
 const sheet = Rect { left: 0, top: 0, right: 1100, bottom: 1700 }
@@ -13,7 +14,9 @@ const map_top = 212
 pub fn render(puzzle: Puzzle) -> Text {
   parts = [
     ink.fill(sheet, ink.paper),
+    heading(puzzle),
     ink.group("map", ink.moved(Point(margin, map_top), draw_map.figure(puzzle))),
+    caption(puzzle),
   ]
 
   document: Html = """
@@ -26,4 +29,36 @@ pub fn render(puzzle: Puzzle) -> Text {
 
     """
   document.xml()
+}
+
+fn heading(puzzle: Puzzle) -> Html {
+  right = sheet.right - margin
+  banner = Style { face: :heading, size: 15, color: ink.cream }
+  var introduction = Column { left: margin, measure: map_area.width(), y: 128 }
+  introduction.paragraph(
+    "Something has happened on this porch. We know that Father {puzzle.household.family} came out "
+      + "of the screen door with a pot of hot {puzzle.household.soup} soup. We know that there is "
+      + "no soup now. Father does not wish to discuss it. When a witness will not speak, the "
+      + "scientist does not lose heart. The scientist finds a smaller witness.",
+    Style { size: 18 },
+  )
+
+  Html.join([
+    ink.fill(Rect(0, 30, sheet.right, 62), ink.avocado),
+    ink.fill(Rect(0, 62, sheet.right, 68), ink.mustard),
+    typeset.line("UNIT FOUR  ·  HEAT IN THE HOME", Point(margin, 52), banner),
+    typeset.line("SCIENCE ALL AROUND US", Point(right, 52), Style { ..banner, anchor: :end }),
+    typeset.line("What the Crickets Know", Point(margin, 116), Style { face: :heading, size: 36 }),
+    introduction.content,
+  ])
+}
+
+fn caption(puzzle: Puzzle) -> Html {
+  y = map_top + map_area.height() + 26
+  text = "Cricket chirps per minute at the {puzzle.household.family} residence, "
+    + "{puzzle.household.clock(0)} p.m. Father is not shown. (Case {puzzle.seed}.)"
+  Html.join([
+    typeset.line("Figure 9. The Porch.", Point(margin, y), Style { face: :heading, size: 17 }),
+    typeset.line(text, Point(margin + 184, y), Style { face: :italic, size: 17 }),
+  ])
 }

@@ -1,0 +1,78 @@
+// Sets type. SVG doesn't wrap text, so lines are measured and broken here.
+import markup
+import ./geometry { Point }
+import ./ink
+
+pub table Face | family: Str | weight: Str | slant: Str {
+  roman        | serif       | "normal"    | "normal"
+  italic       | serif       | "normal"    | "italic"
+  bold         | serif       | "bold"      | "normal"
+  heading      | sans        | "bold"      | "normal"
+}
+
+const serif = "Times New Roman,Liberation Serif,Times,serif"
+const sans = "Futura,Helvetica,Arial,Liberation Sans,sans-serif"
+
+pub type Anchor = start | middle | end
+
+pub data Style { face: Face = :roman, size: Int, color: Str = ink.brown, anchor: Anchor = :start }
+
+// The widths of Times from space to tilde, in thousandths of the type's size.
+const widths: List<Int> = [
+  250, 333, 408, 500, 500, 833, 778, 180, 333, 333, 500, 564, 250, 333, 250, 278,
+  500, 500, 500, 500, 500, 500, 500, 500, 500, 500, 278, 278, 564, 564, 564, 444,
+  921, 722, 667, 667, 722, 611, 556, 722, 722, 333, 389, 722, 611, 889, 722, 722,
+  556, 722, 667, 556, 611, 722, 722, 944, 722, 722, 611, 333, 278, 333, 469, 500,
+  333, 444, 500, 444, 500, 444, 333, 500, 500, 278, 278, 500, 278, 778, 500, 500,
+  500, 500, 333, 389, 278, 500, 500, 722, 500, 500, 444, 480, 200, 480, 541,
+]
+
+// Outside ASCII the book uses only curly quotes and the degree sign, which are all about this wide.
+const other_width = 400
+
+pub fn width(text: Str, size: Int) -> Int {
+  var total = 0
+  for letter in text.chars { total += widths.get(Int(letter) - 32) else other_width }
+  (total * size).ceil_div(1000)
+}
+
+// Breaks text into lines at spaces. A word that's wider than the measure gets a line of its own.
+pub fn wrap(text: Str, size: Int, measure: Int) -> List<Text> {
+  var lines = List<Text>(), current = ""
+  for word in text.words() {
+    if current.is_empty() {
+      current = word
+    } else if width("{current} {word}", size) <= measure {
+      current.add(" {word}")
+    } else {
+      lines.push(replace(edit current, word))
+    }
+  }
+
+  if not current.is_empty() { lines.push(current) }
+  lines
+}
+
+pub fn line(text: Str, at: Point, style: Style) -> Html {
+  // Holding body text to its measured width keeps it in its column on a machine without Times.
+  length: Int? = if style.face is :roman | :italic { width(text, style.size) } else { none }
+  face = style.face
+  """
+    <text x="{at.x}" y="{at.y}" font-family="{face.family}" font-weight="{face.weight}" font-style="{face.slant}" font-size="{style.size}" fill="{style.color}" text-anchor="{style.anchor.name}" textLength="{length}" lengthAdjust="spacingAndGlyphs">{text}</text>
+
+    """
+}
+
+// A column of text that's filled from the top down. `y` is the bottom of what has been set so far.
+pub data Column { left: Int, measure: Int, y: Int, content: Html = "" }
+
+pub fn Column.paragraph(edit self, text: Str, style: Style, indent: Int = 0) {
+  for each_line in wrap(text, style.size, @measure - indent) {
+    @y += leading(style)
+    @content.add(line(each_line, Point(@left + indent, @y), style))
+  }
+
+  @y += style.size / 3
+}
+
+fn leading(style: Style) -> Int { style.size * 5 / 4 }
