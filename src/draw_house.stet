@@ -35,7 +35,7 @@ pub fn railings(house: House) -> Html {
       Point(railing.left + 4, railing.top + 4),
       Point(railing.right - 4, railing.bottom - 4),
     ] {
-      posts.push(ink.fill(Rect(end.x, end.y, end.x, end.y).grown(6), ink.brown))
+      posts.push(ink.fill(end.rect().grown(6), ink.brown))
     }
   }
 

@@ -1,9 +1,14 @@
 // Draws Figure 9 itself, in the map's own units.
 import markup
 import ./draw_house
-import ./geometry { map_area }
+import ./geometry { Point, map_area }
+import ./house { House }
 import ./ink
 import ./puzzle { Puzzle }
+import ./things { Thing, label_size }
+import ./typeset { Style }
+
+const label_style = Style { face: :italic, size: label_size, anchor: :middle }
 
 pub fn figure(puzzle: Puzzle) -> Html {
   layers = [
@@ -11,6 +16,8 @@ pub fn figure(puzzle: Puzzle) -> Html {
     draw_house.floor(puzzle.house),
     draw_house.railings(puzzle.house),
     draw_house.front(puzzle.house),
+    Html.join(puzzle.things.map(thing => labeled_thing(thing))),
+    steps_label(puzzle.house),
   ]
 
   framed(Html.join(layers))
@@ -18,4 +25,26 @@ pub fn figure(puzzle: Puzzle) -> Html {
 
 fn framed(content: Html) -> Html {
   "<g clip-path=\"url(#frame)\">\n{content}</g>\n{ink.outline(map_area, "none", 3.0)}"
+}
+
+// The door has no drawing of its own, since it's drawn with the house.
+fn drawing(thing: Thing) -> Html {
+  if thing.kind == :door { "" } else { ink.picture(thing.kind.name, thing.at) }
+}
+
+fn labeled_thing(thing: Thing) -> Html {
+  area = thing.footprint()
+  baseline = if thing.kind == :door { area.top - 4 } else { area.bottom - 3 }
+  label = haloed(typeset.line(thing.kind.label, Point(thing.at.x, baseline), label_style))
+  ink.group("thing", "{ink.fill(area, "none")}{drawing(thing)}{label}")
+}
+
+fn steps_label(house: House) -> Html {
+  middle = house.steps.center()
+  haloed(typeset.line("steps", Point(middle.x, middle.y + 4), label_style))
+}
+
+// Clears a little paper around lettering, so that it can be read over lines.
+fn haloed(text: Html) -> Html {
+  "<g stroke=\"{ink.cream}\" stroke-width=\"3\" paint-order=\"stroke\">{text}</g>\n"
 }

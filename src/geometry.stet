@@ -1,4 +1,5 @@
 // Points and upright boxes on the map. One unit is one SVG pixel, and y grows down the page.
+import random { Rng }
 
 pub const units_per_foot = 20
 
@@ -38,4 +39,21 @@ pub fn Rect.grown(self, margin: Int) -> Rect {
 // Swaps the left and right of the map.
 pub fn Rect.mirrored(self) -> Rect {
   Rect(map_area.right - @right, @top, map_area.right - @left, @bottom)
+}
+
+pub fn Point.distance(self, other: Point) -> Int {
+  ((other.x - @x).pow(2) + (other.y - @y).pow(2)).isqrt()
+}
+
+// The distance between the nearest points of two boxes, which is 0 if they touch.
+pub fn Rect.gap(self, other: Rect) -> Int {
+  across = max(max(other.left - @right, @left - other.right), 0)
+  down = max(max(other.top - @bottom, @top - other.bottom), 0)
+  (across * across + down * down).isqrt()
+}
+
+pub fn Point.rect(self) -> Rect { Rect(@x, @y, @x, @y) }
+
+pub fn Rect.random_point(self, edit rng: Rng) -> Point {
+  Point(rng.between(@left, @right), rng.between(@top, @bottom))
 }

@@ -1,0 +1,105 @@
+// The objects that lie in wait, and where they stand.
+import random { Rng }
+import ./geometry { Point, Rect, map_area }
+import ./house { House, door_width }
+import ./typeset
+
+type Habitat = porch | yard | anywhere
+
+// Each kind but the door has a drawing of this size in art.svg, under its name.
+pub table Kind | label: Str      | habitat: Habitat | width: Int | height: Int {
+  door         | "screen door"   | :porch           | door_width | 82
+  swing        | "swing"         | :porch           | 108        | 58
+  skate        | "roller skate"  | :porch           | 44         | 36
+  dog          | "dog"           | :anywhere        | 80         | 42
+  rake         | "rake"          | :yard            | 132        | 34
+  hammock      | "hammock"       | :yard            | 140        | 54
+  hydrangea    | "hydrangea"     | :yard            | 76         | 60
+  hose         | "garden hose"   | :yard            | 132        | 36
+  wheelbarrow  | "wheelbarrow"   | :yard            | 92         | 46
+  birdbath     | "birdbath"      | :yard            | 48         | 56
+  gnome        | "gnome"         | :yard            | 30         | 52
+  pool         | "wading pool"   | :yard            | 92         | 46
+  flamingo     | "flamingo"      | :yard            | 42         | 60
+  rocker       | "rocking chair" | :porch           | 50         | 56
+  bottles      | "milk bottles"  | :porch           | 44         | 34
+}
+
+const on_every_map: List<Kind> = [:swing, :skate, :rake, :hammock, :hydrangea, :dog]
+
+const on_some_maps: List<Kind> = [
+  :hose,
+  :wheelbarrow,
+  :birdbath,
+  :gnome,
+  :pool,
+  :flamingo,
+  :rocker,
+  :bottles,
+]
+
+pub const label_size = 15
+
+// Things stand at least this far apart, so that Father can get between them.
+const aisle = 44
+
+// `at` is the middle of the drawing.
+pub data Thing { kind: Kind, at: Point }
+
+// The room that a thing takes up, with its label. The door's label is on the wall above it.
+pub fn Thing.footprint(self) -> Rect {
+  half_height = @kind.height / 2
+  half_width = max(@kind.width, typeset.width(@kind.label, label_size)) / 2
+  label_height = if @kind == :door { 0 } else { label_size + 1 }
+  Rect(
+    @at.x - half_width,
+    @at.y - half_height,
+    @at.x + half_width,
+    @at.y + half_height + label_height,
+  )
+}
+
+// Returns the door and then the other things, or none if one of them found no room.
+pub fn furnish(edit rng: Rng, house: House) -> List<Thing>? {
+  var things: List<Thing> = [Thing { kind: :door, at: house.door.center() }]
+  extra_count = rng.between(2, 3)
+  for kind in on_every_map + rng.sample(on_some_maps, extra_count) {
+    things.push(try place(edit rng, kind, house, things))
+  }
+
+  things
+}
+
+// Takes the roomiest of the first few places that fit, which spreads things out without lining
+// them up.
+fn place(edit rng: Rng, kind: Kind, house: House, others: [Thing]) -> Thing? {
+  var candidates = List<Thing>()
+  for _ in 0..400 {
+    thing = Thing { kind, at: map_area.random_point(edit rng) }
+    if fits(thing, house) and room_around(thing, others) >= aisle { candidates.push(thing) }
+    if candidates.size == 4 { break }
+  }
+
+  candidates.max_by(thing => room_around(thing, others))
+}
+
+fn room_around(thing: Thing, others: [Thing]) -> Int {
+  gaps = others.map(other => other.footprint().gap(thing.footprint()))
+  gaps.min() else panic("the door is placed first")
+}
+
+fn fits(thing: Thing, house: House) -> Bool {
+  area = thing.footprint()
+  doormat =
+    Rect(house.door.left - 30, house.door.bottom, house.door.right + 30, house.door.bottom + 90)
+  if area.touches(doormat) or area.touches(house.steps.grown(50)) { return false }
+
+  is_on_porch = house.decks.any(deck => deck.encloses(area.grown(16)))
+  is_in_yard = map_area.encloses(area.grown(22))
+    and (house.walls() + house.decks).all(rect => not rect.touches(area.grown(30)))
+  match thing.kind.habitat {
+    :porch => is_on_porch
+    :yard => is_in_yard
+    :anywhere => is_on_porch or is_in_yard
+  }
+}
