@@ -6,6 +6,7 @@ pub const degree = 1_000_000
 pub const fresh_degrees = 40
 pub const chirps_per_degree = 4
 pub const max_age = 18
+pub const min_minutes_apart = 2
 
 // Whole minutes since a spill.
 pub type Age = Int where 0 <= it <= max_age
@@ -24,7 +25,10 @@ pub table Breeze | dx: Int | dy: Int {
   northeast      | 71      | -71
 }
 
-pub data Weather { air_degrees: Int, breeze: Breeze }
+// A cool evening, in degrees Fahrenheit.
+pub type AirDegrees = Int where 52 <= it <= 62
+
+pub data Weather { air_degrees: AirDegrees, breeze: Breeze }
 
 // How far a spill would be felt in still air, in hundredths of a unit. The breeze makes that
 // 9 feet downwind and 6 feet upwind.
@@ -55,10 +59,30 @@ fn warmth_from(breeze: Breeze, spill: Spill, point: Point) -> Int {
   warmth_by_age[spill.age] * left * left / (reach * reach)
 }
 
+// The point is in the middle of spill k, and beyond the reach of all the others.
+spec fn is_only_in(breeze: Breeze, spills: [Spill], k: Int, point: Point) -> Bool {
+  0 <= k < spills.size
+    and spills[k].at == point
+    and every j in 0..spills.size { j == k or reach_left(breeze, spills[j].at, point) == 0 }
+}
+
 // Where patches overlap, their warmth adds up.
 pub fn Weather.warmth_at(self, spills: [Spill], point: Point) -> Int {
+  claim every k in 0..spills.size {
+    if is_only_in(@breeze, spills, k, point) { result == warmth_by_age[spills[k].age] }
+  }
+
   var total = 0
-  for spill in spills { total += warmth_from(@breeze, spill, point) }
+  for done, spill in spills {
+    invariant every k in 0..spills.size {
+      if is_only_in(@breeze, spills, k, point) {
+        total == if k < done { warmth_by_age[spills[k].age] } else { 0 }
+      }
+    }
+
+    total += warmth_from(@breeze, spill, point)
+  }
+
   total
 }
 
@@ -82,4 +106,41 @@ pub proof fn older_is_drowsier(weather: Weather, older: Age, newer: Age) {
   require older > newer
   claim weather.chirps_after(older) + 2 * (older - newer) <= weather.chirps_after(newer)
   claim weather.chirps_after(older) >= weather.night_chirps() + 20
+}
+
+// Neither of two spills would warm the middle of the other. Their edges may still overlap.
+pub fn Weather.are_apart(self, a: Point, b: Point) -> Bool {
+  reach_left(@breeze, a, b) == 0 and reach_left(@breeze, b, a) == 0
+}
+
+// The spills, which are listed oldest first, are apart in both place and time.
+pub fn Weather.are_distinct(self, spills: [Spill]) -> Bool {
+  every later in 0..spills.size {
+    every earlier in 0..later {
+      @are_apart(spills[earlier].at, spills[later].at)
+        and spills[earlier].age >= spills[later].age + min_minutes_apart
+    }
+  }
+}
+
+// The cricket in the middle of a spill tells that spill's age, whatever else has been spilled.
+pub proof fn witness_tells_the_age(weather: Weather, spills: [Spill], k: Size) {
+  require weather.are_distinct(spills), k < spills.size
+  claim weather.chirps_at(spills, spills[k].at) == weather.chirps_after(spills[k].age)
+}
+
+// So ranking those crickets gives the order of events, and no two of them are close to a tie.
+pub proof fn ranking_gives_the_order(
+  weather: Weather,
+  spills: [Spill],
+  earlier: Size,
+  later: Size,
+) {
+  require weather.are_distinct(spills), earlier < later < spills.size
+  claim weather.chirps_at(spills, spills[earlier].at) + 4
+    <= weather.chirps_at(spills, spills[later].at)
+
+  witness_tells_the_age(weather, spills, earlier)
+  witness_tells_the_age(weather, spills, later)
+  older_is_drowsier(weather, spills[earlier].age, spills[later].age)
 }

@@ -24,3 +24,10 @@ test "overlapping patches add up" {
   spills = [Spill { at: Point(-90, 0), age: 0 }, Spill { at: Point(60, 0), age: 1 }]
   expect evening.warmth_at(spills, origin) == 19 * degree
 }
+
+test "spills that are close in place or time, or out of order, aren't distinct" {
+  first = Spill { at: origin, age: 5 }
+  expect evening.are_distinct([first, Spill { at: Point(180, 0), age: 3 }])
+  expect not evening.are_distinct([first, Spill { at: Point(each(179, -179), 0), age: 3 }])
+  expect not evening.are_distinct([first, Spill { at: Point(180, 0), age: each(4, 5, 9) }])
+}

@@ -1,7 +1,7 @@
 // Lays out a house front. The house stands along the top of the map, the porch lies below it, and
 // one flight of steps is the only way from the porch to the yard.
 import random { Rng }
-import ./geometry { Rect }
+import ./geometry { Point, Rect }
 
 pub const front_wall_y = 132
 pub const door_width = 48
@@ -28,6 +28,8 @@ pub fn House.walls(self) -> List<Rect> {
 
 // All that Father can't pass through.
 pub fn House.barriers(self) -> List<Rect> { @walls() + @railings }
+
+pub fn House.is_on_porch(self, point: Point) -> Bool { @decks.any(deck => deck.has(point)) }
 
 pub fn House.has_side_steps(self) -> Bool { @steps.top < @decks[0].bottom }
 

@@ -1,0 +1,21 @@
+test "Father starts at the door, visits one thing twice, and ends somewhere that holds him" (
+  seed: u32,
+) {
+  stops = invent(seed).stops
+  kinds = stops.map(stop => stop.kind)
+  expect 6 <= stops.size <= 8
+  expect kinds[0] == :door and trip.final_resting_places.has(kinds[kinds.size - 1])
+  expect Set.of(kinds).size == stops.size - 1
+  expect every i in 1..kinds.size { kinds[i - 1] != kinds[i] }
+}
+
+test "every shape of house comes up, and every thing gets its turn" {
+  puzzles = List.filled_by(100, seed => invent(u32(seed)))
+  expect puzzles.count(puzzle => puzzle.house.wing is not none) >= 15
+  expect puzzles.count(puzzle => puzzle.house.decks.size == 2) >= 15
+  expect puzzles.count(puzzle => puzzle.house.has_side_steps()) >= 10
+  expect Set.of(puzzles.map(puzzle => puzzle.house.decks[0])).size == 100
+  for kind in things.Kind.all {
+    expect puzzles.any(puzzle => puzzle.stops.any(stop => stop.kind == kind))
+  }
+}

@@ -1,0 +1,113 @@
+// Decides what befell Father: where he spilled the soup, in what order, and when.
+import random { Rng }
+import ./cooling { Spill, Weather, max_age, min_minutes_apart }
+import ./geometry { Point, Rect, map_area }
+import ./house { House }
+import ./household { pick }
+import ./things { Kind, Thing }
+
+// One spill, and the thing that caused it.
+pub data Stop { kind: Kind, spill: Spill }
+
+// A place for a spill that has no time yet.
+data Site { kind: Kind, at: Point }
+
+// Only a long thing has room for a patch at each end. It's usually the rake.
+const worth_revisiting: List<Kind> = [:rake, :rake, :rake, :hammock, :hose]
+pub const final_resting_places: List<Kind> = [:hydrangea, :hammock, :pool, :wheelbarrow, :swing]
+
+// The farthest that a spill lands from the thing that caused it.
+const splash = 34
+
+pub fn spills(stops: [Stop]) -> List<Spill> { stops.map(stop => stop.spill) }
+
+// The room that a cricket at this point takes up, with its number above it.
+pub fn cricket_room(at: Point) -> Rect { Rect(at.x - 19, at.y - 24, at.x + 19, at.y + 10) }
+
+// Returns the stops in the order that they happened, or none if this yard has no room for them.
+pub fn plan(edit rng: Rng, weather: Weather, house: House, things: [Thing]) -> List<Stop>? {
+  revisited = pick(edit rng, worth_revisiting)
+  ending = pick(edit rng, final_resting_places.filter(kind => kind != revisited))
+  var sites = List<Site>()
+  for kind in [:door, revisited, revisited, ending] {
+    sites.push(try find_site(edit rng, kind, weather, house, things, sites))
+  }
+
+  // The skate and the dog often get the first chance, since they're the best qualified.
+  var others = things.map(thing => thing.kind)
+  others.retain(kind => not sites.any(site => site.kind == kind))
+  rng.shuffle(edit others)
+  if rng.chance(0.6) { others.sort_by(kind => kind is not :skate | :dog) }
+  count = rng.between(6, 8)
+  for kind in others {
+    if sites.size == count { break }
+    if find_site(edit rng, kind, weather, house, things, sites) is some(site) { sites.push(site) }
+  }
+
+  if sites.size < count or sites.count(site => house.is_on_porch(site.at)) < 3 { return none }
+  sites.swap(3, count - 1)
+  put_in_order(edit rng, edit sites)
+  put_on_the_clock(edit rng, sites)
+}
+
+fn find_site(
+  edit rng: Rng,
+  kind: Kind,
+  weather: Weather,
+  house: House,
+  things: [Thing],
+  taken: [Site],
+) -> Site? {
+  thing = try things.first_where(thing => thing.kind == kind)
+  for _ in 0..120 {
+    at = thing.footprint().grown(splash).random_point(edit rng)
+    if taken.all(site => weather.are_apart(site.at, at))
+        and has_room_for_cricket(at, house, things)
+        and plainly_belongs(at, thing, house, things) {
+      return Site { kind, at }
+    }
+  }
+
+  none
+}
+
+pub fn has_room_for_cricket(at: Point, house: House, things: [Thing]) -> Bool {
+  room = cricket_room(at)
+  map_area.encloses(room.grown(8))
+    and not house.barriers().any(barrier => barrier.grown(2).touches(room))
+    and not house.steps.touches(room)
+    and not things.any(thing => thing.footprint().touches(room))
+}
+
+// A spill is on the same side of the railing as its thing, and every other landmark is at least
+// twice as far from it.
+fn plainly_belongs(at: Point, thing: Thing, house: House, things: [Thing]) -> Bool {
+  distance = thing.footprint().gap(at.rect())
+  rivals = things.filter(other => other.kind != thing.kind).map(other => other.footprint())
+  distance <= splash
+    and house.is_on_porch(at) == (thing.kind == :door or house.is_on_porch(thing.at))
+    and (rivals + [house.steps]).all(rival => rival.gap(at.rect()) >= 2 * distance + 10)
+}
+
+// Shuffles all but the first and last, until something happens between the two visits to one thing.
+fn put_in_order(edit rng: Rng, edit sites: [Site]) {
+  last = sites.size - 1
+  loop {
+    rng.shuffle(edit sites[1..last])
+    if every i in 0..last { sites[i].kind != sites[i + 1].kind } { return }
+  }
+}
+
+// Works back from the latest spill, which is one minute old.
+fn put_on_the_clock(edit rng: Rng, sites: [Site]) -> List<Stop> {
+  var stops = List<Stop>(), age = 1
+  var spare_minutes = max_age - age - min_minutes_apart * (sites.size - 1)
+  for site in reverse sites {
+    stops.push(Stop { kind: site.kind, spill: Spill { at: site.at, age } })
+    dawdled = rng.between(0, min(spare_minutes, 2))
+    spare_minutes -= dawdled
+    age += min_minutes_apart + dawdled
+  }
+
+  stops.reversed()
+}
