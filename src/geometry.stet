@@ -57,3 +57,76 @@ pub fn Point.rect(self) -> Rect { Rect(@x, @y, @x, @y) }
 pub fn Rect.random_point(self, edit rng: Rng) -> Point {
   Point(rng.between(@left, @right), rng.between(@top, @bottom))
 }
+
+// The point that is `part / whole` of the way from a to b is in the box. This is exact, so it
+// covers the points between whole units too.
+pub spec fn Rect.has_point_along(self, a: Point, b: Point, part: Int, whole: Int) -> Bool {
+  0 <= part <= whole
+    and whole > 0
+    and @left * whole <= a.x * whole + (b.x - a.x) * part <= @right * whole
+    and @top * whole <= a.y * whole + (b.y - a.y) * part <= @bottom * whole
+}
+
+// The straight line from a to b neither crosses nor touches the box.
+pub fn Rect.is_missed_by(self, a: Point, b: Point) -> Bool {
+  claim if result {
+    every part: Int, whole: Int { not @has_point_along(a, b, part, whole) }
+  }
+
+  prove every part: Int, whole: Int {
+    if @has_point_along(a, b, part, whole) { @straddles(a, b) }
+  } by {
+    a_hit_straddles(self, a, b, part, whole)
+  }
+
+  if max(a.x, b.x) < @left or min(a.x, b.x) > @right { return true }
+  if max(a.y, b.y) < @top or min(a.y, b.y) > @bottom { return true }
+
+  // Otherwise it misses only if all four corners are on the same side of it.
+  top_left = side(a, b, @left, @top)
+  top_right = side(a, b, @right, @top)
+  bottom_left = side(a, b, @left, @bottom)
+  bottom_right = side(a, b, @right, @bottom)
+  (top_left > 0 and top_right > 0 and bottom_left > 0 and bottom_right > 0)
+    or (top_left < 0 and top_right < 0 and bottom_left < 0 and bottom_right < 0)
+}
+
+// The sign says which side of the line from a to b the point (x, y) is on.
+fn side(a: Point, b: Point, x: Int, y: Int) -> Int {
+  (b.x - a.x) * (y - a.y) - (b.y - a.y) * (x - a.x)
+}
+
+spec fn exact_side(a: Point, b: Point, x: Int, y: Int) -> Int {
+  (b.x - a.x) * (y - a.y) - (b.y - a.y) * (x - a.x)
+}
+
+// The box has a corner on or to each side of the line through a and b.
+spec fn Rect.straddles(self, a: Point, b: Point) -> Bool {
+  x = if b.y >= a.y { (@left, @right) } else { (@right, @left) }
+  y = if b.x >= a.x { (@top, @bottom) } else { (@bottom, @top) }
+  exact_side(a, b, x.1, y.0) <= 0 <= exact_side(a, b, x.0, y.1)
+}
+
+proof fn a_hit_straddles(rect: Rect, a: Point, b: Point, part: Int, whole: Int) {
+  claim if rect.has_point_along(a, b, part, whole) { rect.straddles(a, b) }
+
+  side_from_hit(a, b, rect.left, rect.top, part, whole)
+  side_from_hit(a, b, rect.right, rect.top, part, whole)
+  side_from_hit(a, b, rect.left, rect.bottom, part, whole)
+  side_from_hit(a, b, rect.right, rect.bottom, part, whole)
+}
+
+// A corner's side can be told from where it lies relative to any one point of the line.
+proof fn side_from_hit(a: Point, b: Point, x: Int, y: Int, part: Int, whole: Int) {
+  spec across = x * whole - (a.x * whole + (b.x - a.x) * part)
+  spec down = y * whole - (a.y * whole + (b.y - a.y) * part)
+  claim if whole > 0 and (b.x - a.x) * down >= 0 and (b.y - a.y) * across <= 0 {
+    exact_side(a, b, x, y) >= 0
+  }
+
+  claim if whole > 0 and (b.x - a.x) * down <= 0 and (b.y - a.y) * across >= 0 {
+    exact_side(a, b, x, y) <= 0
+  }
+
+  prove exact_side(a, b, x, y) * whole == (b.x - a.x) * down - (b.y - a.y) * across
+}

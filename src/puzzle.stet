@@ -1,8 +1,10 @@
 // Invents one evening's puzzle from a seed.
 import random { Rng }
 import ./cooling { Breeze, Spill, Weather }
+import ./geometry { Point }
 import ./house { House }
 import ./household { Household, pick }
+import ./route
 import ./things { Thing }
 import ./trip { Stop }
 
@@ -14,6 +16,7 @@ pub data Puzzle {
   things: List<Thing>,
   // In the order that they happened.
   stops: List<Stop>,
+  path: List<Point>,
 }
 
 pub fn Puzzle.spills(self) -> List<Spill> { trip.spills(@stops) }
@@ -21,12 +24,17 @@ pub fn Puzzle.spills(self) -> List<Spill> { trip.spills(@stops) }
 // Drafts puzzles until one works out.
 pub fn invent(seed: u32) -> Puzzle {
   claim result.weather.are_distinct(result.spills())
+  claim route.never_touches(result.path, result.house.barriers())
 
   var rng = random.new(seed)
   loop {
     puzzle = draft(edit rng, seed) else continue
-    if puzzle.weather.are_distinct(puzzle.spills()) { return puzzle }
+    if puzzle.is_fair() { return puzzle }
   }
+}
+
+fn Puzzle.is_fair(self) -> Bool {
+  @weather.are_distinct(@spills()) and route.is_clear(@path, @house.barriers())
 }
 
 fn draft(edit rng: Rng, seed: u32) -> Puzzle? {
@@ -35,5 +43,7 @@ fn draft(edit rng: Rng, seed: u32) -> Puzzle? {
   home = house.build(edit rng)
   objects = try things.furnish(edit rng, home)
   stops = try trip.plan(edit rng, weather, home, objects)
-  Puzzle { seed, household: family, weather, house: home, things: objects, stops }
+  obstacles = home.barriers() + objects.map(thing => thing.footprint())
+  path = try route.through(stops.map(stop => stop.spill.at), obstacles)
+  Puzzle { seed, household: family, weather, house: home, things: objects, stops, path }
 }

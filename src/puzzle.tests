@@ -19,3 +19,23 @@ test "every shape of house comes up, and every thing gets its turn" {
     expect puzzles.any(puzzle => puzzle.stops.any(stop => stop.kind == kind))
   }
 }
+
+test "the route starts at the first spill, takes in the rest in order, and ends at the last" (
+  seed: u32,
+) {
+  puzzle = invent(seed)
+  places = puzzle.stops.map(stop => stop.spill.at)
+  var reached = 0
+  for point in puzzle.path {
+    if places.get(reached) == point { reached += 1 }
+  }
+
+  expect reached == places.size
+  expect puzzle.path.first() == places.first() and puzzle.path.last() == places.last()
+}
+
+test "a short cut through the railing isn't fair" {
+  var puzzle = invent(1)
+  puzzle.path.push(puzzle.house.railings[0].center())
+  expect not puzzle.is_fair()
+}

@@ -1,0 +1,87 @@
+// Finds the way that Father went from each spill to the next.
+import graph { Network }
+import ./geometry { Point, Rect, map_area }
+
+// How far he keeps from whatever he goes around, and how wide he takes its corners.
+const elbow_room = 5
+const corner_room = 13
+
+// No part of the path, at its points or between them, touches a barrier.
+pub spec fn never_touches(path: [Point], barriers: [Rect]) -> Bool {
+  every i in 1..path.size {
+    every barrier in barriers {
+      every part: Int, whole: Int {
+        not barrier.has_point_along(path[i - 1], path[i], part, whole)
+      }
+    }
+  }
+}
+
+pub fn is_clear(path: [Point], barriers: [Rect]) -> Bool {
+  claim if result { never_touches(path, barriers) }
+
+  every i in 1..path.size {
+    barriers.all(barrier => barrier.is_missed_by(path[i - 1], path[i]))
+  }
+}
+
+// Returns a path through the stops in order, or none if one of them can't be reached.
+pub fn through(stops: [Point], obstacles: [Rect]) -> List<Point>? {
+  padded = obstacles.map(obstacle => obstacle.grown(elbow_room))
+  places = stops + corners(obstacles)
+
+  // A shortest way around boxes only ever turns at their corners.
+  var sight_lines = List<(Int, Int)>(), lengths = List<u32>()
+  for to in 0..places.size {
+    for from in 0..to {
+      if not is_clear([places[from], places[to]], padded) { continue }
+      sight_lines.push((from, to))
+      lengths.push(u32(places[from].distance(places[to]) + 1))
+    }
+  }
+
+  network = Network.undirected(places.size, sight_lines) else panic("each line joins two places")
+  var path: List<Point> = [try stops.first()]
+  for stop in 1..stops.size {
+    way = try network.shortest_path(stop - 1, stop, lengths)
+    for i in 1..way.nodes.size {
+      path.extend(lurch(places[way.nodes[i - 1]], places[way.nodes[i]], padded))
+    }
+  }
+
+  path
+}
+
+fn corners(obstacles: [Rect]) -> List<Point> {
+  var points = List<Point>()
+  for obstacle in obstacles {
+    around = obstacle.grown(corner_room)
+    for x in [around.left, around.right] {
+      for y in [around.top, around.bottom] { points.push(Point(x, y)) }
+    }
+  }
+
+  points.filter(point => map_area.has(point))
+}
+
+// Returns the points after `from`, up to `to`. A man with a pot does not walk straight. He veers to
+// one side as far as there's room, which also keeps a return trip off the dots of the trip out.
+fn lurch(from: Point, to: Point, obstacles: [Rect]) -> List<Point> {
+  dx = to.x - from.x
+  dy = to.y - from.y
+  pieces = from.distance(to) / 20 + 1
+  for percent in [16, 8, 4] {
+    curve = List.filled_by(pieces + 1, i => {
+      veer = 4 * percent * i * (pieces - i)
+      scale = 100 * pieces * pieces
+      Point(
+        from.x + dx * i / pieces - dy * veer / scale,
+        from.y + dy * i / pieces + dx * veer / scale,
+      )
+    })
+
+    if is_clear(curve, obstacles) and curve.all(point => map_area.has(point)) { return curve[1..] }
+  }
+
+  [to]
+}
