@@ -94,6 +94,13 @@ fn Weather.chirps(self, warmth: Int) -> Int {
   @night_chirps() + (chirps_per_degree * warmth + degree / 2) / degree
 }
 
+// The warmth at which a cricket chirps at exactly this rate.
+pub fn Weather.warmth_for(self, rate: Int) -> Int {
+  claim if rate >= @night_chirps() { @chirps(result) == rate }
+
+  (rate - @night_chirps()) * degree / chirps_per_degree
+}
+
 pub fn Weather.chirps_at(self, spills: [Spill], point: Point) -> Int {
   @chirps(@warmth_at(spills, point))
 }

@@ -1,5 +1,6 @@
 // Draws Figure 9 itself, in the map's own units.
 import markup
+import ./contours { Ring }
 import ./draw_house
 import ./geometry { Point, map_area }
 import ./house { House }
@@ -13,6 +14,7 @@ const label_style = Style { face: :italic, size: label_size, anchor: :middle }
 pub fn figure(puzzle: Puzzle) -> Html {
   layers = [
     draw_house.ground(puzzle.house),
+    isochirps(puzzle),
     draw_house.floor(puzzle.house),
     draw_house.railings(puzzle.house),
     draw_house.front(puzzle.house),
@@ -47,4 +49,21 @@ fn steps_label(house: House) -> Html {
 // Clears a little paper around lettering, so that it can be read over lines.
 fn haloed(text: Html) -> Html {
   "<g stroke=\"{ink.cream}\" stroke-width=\"3\" paint-order=\"stroke\">{text}</g>\n"
+}
+
+// The coolest rings come first, so each tint is laid over the one around it.
+fn isochirps(puzzle: Puzzle) -> Html {
+  var bands = List<Html>()
+  for index, rate in contours.rates(puzzle.weather) {
+    outlines = puzzle.rings.filter(ring => ring.rate == rate).map(ring => ring_path(ring))
+    bands.push(ink.shape(outlines.join(""), ink.tints[index], 1.1))
+  }
+
+  ink.group("isochirps", Html.join(bands))
+}
+
+fn ring_path(ring: Ring) -> Text {
+  scale = F64(contours.fineness)
+  points = ring.points.map(point => "{F64(point.x) / scale} {F64(point.y) / scale}")
+  "M{points.join("L")}z"
 }

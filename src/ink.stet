@@ -11,6 +11,9 @@ pub const avocado = "#6b7a2a"
 pub const rust = "#96591f"
 pub const brown = "#452a14"
 
+// The tints between one contour line and the next, from cool to warm.
+pub const tints = ["#efe2a4", "#efd370", "#e7bb3c", "#d99f24", "#c27e1e", "#a35d1b"]
+
 pub fn fill(area: Rect, color: Str) -> Html { outline(area, color, 0.0) }
 
 pub fn outline(area: Rect, color: Str, edge: F64 = 1.5) -> Html {

@@ -1,5 +1,6 @@
 // Invents one evening's puzzle from a seed.
 import random { Rng }
+import ./contours { Ring }
 import ./cooling { Breeze, Spill, Weather }
 import ./geometry { Point }
 import ./house { House }
@@ -17,6 +18,7 @@ pub data Puzzle {
   // In the order that they happened.
   stops: List<Stop>,
   path: List<Point>,
+  rings: List<Ring>,
 }
 
 pub fn Puzzle.spills(self) -> List<Spill> { trip.spills(@stops) }
@@ -34,7 +36,9 @@ pub fn invent(seed: u32) -> Puzzle {
 }
 
 fn Puzzle.is_fair(self) -> Bool {
-  @weather.are_distinct(@spills()) and route.is_clear(@path, @house.barriers())
+  @weather.are_distinct(@spills())
+    and contours.show_each_spill(@rings, @spills())
+    and route.is_clear(@path, @house.barriers())
 }
 
 fn draft(edit rng: Rng, seed: u32) -> Puzzle? {
@@ -45,5 +49,6 @@ fn draft(edit rng: Rng, seed: u32) -> Puzzle? {
   stops = try trip.plan(edit rng, weather, home, objects)
   obstacles = home.barriers() + objects.map(thing => thing.footprint())
   path = try route.through(stops.map(stop => stop.spill.at), obstacles)
-  Puzzle { seed, household: family, weather, house: home, things: objects, stops, path }
+  rings = contours.trace(weather, trip.spills(stops))
+  Puzzle { seed, household: family, weather, house: home, things: objects, stops, path, rings }
 }
