@@ -121,3 +121,15 @@
   <path d="M-17-15h6M-3-15h6M11-15h6" stroke-width="3"/>
   <path d="M-22 4h44v12h-44zM-22 10h44" fill="none"/>
 </g>
+<g id="cricket" stroke="#2f1b0b" fill="none">
+  <path d="M-11 2q0-5 9-5h7q6-1 7 3q0 4-5 4q-9 3-18-2z" fill="#2f1b0b" stroke="#fbf4dc" stroke-width="2" paint-order="stroke"/>
+  <path d="M0 3l-8-10l-4 15h-3" stroke-width="1.7"/>
+  <path d="M2 4l-2 4h-2M6 4l2 4h2M-11 2l-5-1" stroke-width="1.1"/>
+  <path d="M10-2q2-6 8-7M11-1q4-3 8-2" stroke-width=".9"/>
+  <path d="M8.5-.5h.1" stroke="#fbf4dc" stroke-width="1.8"/>
+</g>
+<g id="cricket-west"><use href="#cricket" transform="scale(-1 1)"/></g>
+<g id="drowsy" stroke="#452a14" fill="none"><path d="M20-13h4l-4 5h4M26-19h3l-3 4h3"/></g>
+<g id="shrill" stroke="#fbf4dc" stroke-width="1.6">
+  <path d="M19-15l5-2M17-22l4-4M21-8h5M-19-15l-5-2M-17-22l-4-4M-21-8h-5"/>
+</g>

@@ -1,6 +1,7 @@
 // Draws Figure 9 itself, in the map's own units.
 import markup
 import ./contours { Ring }
+import ./crickets { Cricket }
 import ./draw_house
 import ./geometry { Point, map_area }
 import ./house { House }
@@ -20,6 +21,7 @@ pub fn figure(puzzle: Puzzle) -> Html {
     draw_house.front(puzzle.house),
     Html.join(puzzle.things.map(thing => labeled_thing(thing))),
     steps_label(puzzle.house),
+    chorus(puzzle),
   ]
 
   framed(Html.join(layers))
@@ -66,4 +68,32 @@ fn ring_path(ring: Ring) -> Text {
   scale = F64(contours.fineness)
   points = ring.points.map(point => "{F64(point.x) / scale} {F64(point.y) / scale}")
   "M{points.join("L")}z"
+}
+
+// The crickets are written from the top of the map down, so the file doesn't give away the order.
+fn chorus(puzzle: Puzzle) -> Html {
+  in_reading_order = puzzle.crickets.sorted_by(cricket => (cricket.at.y, cricket.at.x))
+  Html.join(in_reading_order.map(cricket => {
+    is_in_spill = puzzle.stops.any(stop => stop.spill.at == cricket.at)
+    labeled_cricket(cricket, is_in_spill, puzzle.weather.night_chirps())
+  }))
+}
+
+pub fn labeled_cricket(cricket: Cricket, is_in_spill: Bool, night_chirps: Int) -> Html {
+  at = cricket.at
+  style = Style {
+    face: if is_in_spill { :bold } else { :roman },
+    size: if is_in_spill { 20 } else { 14 },
+    anchor: :middle,
+  }
+
+  var parts: List<Html> = [
+    ink.picture(if at.x % 2 == 0 { "cricket" } else { "cricket-west" }, at),
+    haloed(typeset.line("{cricket.rate}", Point(at.x, at.y - 9), style)),
+  ]
+
+  excitement = cricket.rate - night_chirps
+  if excitement == 0 or (is_in_spill and excitement < 40) { parts.push(ink.picture("drowsy", at)) }
+  if is_in_spill and excitement > 100 { parts.push(ink.picture("shrill", at)) }
+  ink.group("cricket", Html.join(parts))
 }

@@ -2,6 +2,7 @@
 import random { Rng }
 import ./contours { Ring }
 import ./cooling { Breeze, Spill, Weather }
+import ./crickets { Cricket }
 import ./geometry { Point }
 import ./house { House }
 import ./household { Household, pick }
@@ -19,19 +20,43 @@ pub data Puzzle {
   stops: List<Stop>,
   path: List<Point>,
   rings: List<Ring>,
+  // One in each spill, in the order of the stops, and then the bystanders.
+  crickets: List<Cricket>,
 }
 
 pub fn Puzzle.spills(self) -> List<Spill> { trip.spills(@stops) }
 
+// Each spill has a cricket in it, and every cricket's rate is the model's for the place it sits.
+spec fn Puzzle.has_honest_crickets(self) -> Bool {
+  @crickets.size >= @stops.size
+    and (every k in 0..@stops.size { @crickets[k].at == @stops[k].spill.at })
+    and every cricket in @crickets { cricket.rate == @weather.chirps_at(@spills(), cricket.at) }
+}
+
 // Drafts puzzles until one works out.
 pub fn invent(seed: u32) -> Puzzle {
-  claim result.weather.are_distinct(result.spills())
+  claim result.has_honest_crickets()
+  claim every later in 0..result.stops.size {
+    every earlier in 0..later {
+      result.crickets[earlier].rate + 4 <= result.crickets[later].rate
+    }
+  }
+
   claim route.never_touches(result.path, result.house.barriers())
 
   var rng = random.new(seed)
   loop {
     puzzle = draft(edit rng, seed) else continue
-    if puzzle.is_fair() { return puzzle }
+    if not puzzle.is_fair() { continue }
+    prove every later in 0..puzzle.stops.size {
+      every earlier in 0..later {
+        puzzle.crickets[earlier].rate + 4 <= puzzle.crickets[later].rate
+      }
+    } by {
+      cooling.ranking_gives_the_order(puzzle.weather, puzzle.spills(), earlier, later)
+    }
+
+    return puzzle
   }
 }
 
@@ -42,6 +67,8 @@ fn Puzzle.is_fair(self) -> Bool {
 }
 
 fn draft(edit rng: Rng, seed: u32) -> Puzzle? {
+  claim if result is some(puzzle) { puzzle.has_honest_crickets() }
+
   family = household.choose(edit rng)
   weather = Weather { air_degrees: rng.between(52, 62), breeze: pick(edit rng, Breeze.all) }
   home = house.build(edit rng)
@@ -49,6 +76,18 @@ fn draft(edit rng: Rng, seed: u32) -> Puzzle? {
   stops = try trip.plan(edit rng, weather, home, objects)
   obstacles = home.barriers() + objects.map(thing => thing.footprint())
   path = try route.through(stops.map(stop => stop.spill.at), obstacles)
-  rings = contours.trace(weather, trip.spills(stops))
-  Puzzle { seed, household: family, weather, house: home, things: objects, stops, path, rings }
+  spills = trip.spills(stops)
+  rings = contours.trace(weather, spills)
+  bystanders = crickets.seat_bystanders(edit rng, weather, spills, rings, home, objects)
+  Puzzle {
+    seed,
+    household: family,
+    weather,
+    house: home,
+    things: objects,
+    stops,
+    path,
+    rings,
+    crickets: crickets.listen(weather, spills, bystanders),
+  }
 }

@@ -39,3 +39,25 @@ test "a short cut through the railing isn't fair" {
   puzzle.path.push(puzzle.house.railings[0].center())
   expect not puzzle.is_fair()
 }
+
+test "no cricket hides another or a thing, and each bystander labels a line or the night" (
+  seed: u32,
+) {
+  puzzle = invent(seed)
+  taken = puzzle.house.barriers() + puzzle.things.map(thing => thing.footprint())
+  for index, cricket in puzzle.crickets {
+    room = trip.cricket_room(cricket.at)
+    expect geometry.map_area.encloses(room) and not taken.any(area => area.touches(room))
+    expect not puzzle.crickets[..index].any(other => trip.cricket_room(other.at).touches(room))
+  }
+
+  bystanders = puzzle.crickets[puzzle.stops.size..]
+  expect bystanders.size >= 12
+  for cricket in bystanders {
+    is_on_its_line = puzzle.rings.any(ring => {
+      ring.rate == cricket.rate and ring.points.any(point => contours.on_map(point) == cricket.at)
+    })
+
+    expect is_on_its_line or cricket.rate == puzzle.weather.night_chirps()
+  }
+}
