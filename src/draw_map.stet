@@ -79,7 +79,7 @@ fn chorus(puzzle: Puzzle) -> Html {
   }))
 }
 
-pub fn labeled_cricket(cricket: Cricket, is_in_spill: Bool, night_chirps: Int) -> Html {
+fn labeled_cricket(cricket: Cricket, is_in_spill: Bool, night_chirps: Int) -> Html {
   at = cricket.at
   style = Style {
     face: if is_in_spill { :bold } else { :roman },

@@ -3,6 +3,7 @@ import markup
 import ./draw_map
 import ./geometry { Point, Rect, map_area }
 import ./ink
+import ./key
 import ./puzzle { Puzzle }
 import ./typeset { Column, Style }
 
@@ -10,6 +11,7 @@ const art: Html = embed "art.svg"
 const sheet = Rect { left: 0, top: 0, right: 1100, bottom: 1700 }
 const margin = 70
 const map_top = 212
+const lesson_top = 940
 
 pub fn render(puzzle: Puzzle) -> Text {
   parts = [
@@ -17,6 +19,7 @@ pub fn render(puzzle: Puzzle) -> Text {
     heading(puzzle),
     ink.group("map", ink.moved(Point(margin, map_top), draw_map.figure(puzzle))),
     caption(puzzle),
+    ink.group("key", ink.moved(Point(margin, lesson_top), key.draw(puzzle.weather))),
   ]
 
   document: Html = """

@@ -75,4 +75,10 @@ pub fn Column.paragraph(edit self, text: Str, style: Style, indent: Int = 0) {
   @y += style.size / 3
 }
 
+pub fn Column.numbered(edit self, number: Int, text: Str, style: Style) {
+  at = Point(@left, @y + leading(style))
+  @content.add(line("{number}.", at, Style { ..style, face: :bold, color: ink.rust }))
+  @paragraph(text, style, indent: style.size * 4 / 3)
+}
+
 fn leading(style: Style) -> Int { style.size * 5 / 4 }
