@@ -4,6 +4,7 @@ import ./draw_map
 import ./geometry { Point, Rect, map_area }
 import ./ink
 import ./key
+import ./lesson { Exercise }
 import ./puzzle { Puzzle }
 import ./typeset { Column, Style }
 
@@ -14,12 +15,14 @@ const map_top = 212
 const lesson_top = 940
 
 pub fn render(puzzle: Puzzle) -> Text {
+  exercises = lesson.exercises(puzzle)
   parts = [
     ink.fill(sheet, ink.paper),
     heading(puzzle),
     ink.group("map", ink.moved(Point(margin, map_top), draw_map.figure(puzzle))),
     caption(puzzle),
     ink.group("key", ink.moved(Point(margin, lesson_top), key.draw(puzzle.weather))),
+    ink.group("exercises", questions(exercises, puzzle.stops.size).content),
   ]
 
   document: Html = """
@@ -64,4 +67,33 @@ fn caption(puzzle: Puzzle) -> Html {
     typeset.line("Figure 9. The Porch.", Point(margin, y), Style { face: :heading, size: 17 }),
     typeset.line(text, Point(margin + 184, y), Style { face: :italic, size: 17 }),
   ])
+}
+
+fn questions(exercises: [Exercise], stop_count: Int) -> Column {
+  left = margin + key.area.width() + 30
+  right = sheet.right - margin
+  var column = Column { left, measure: right - left, y: lesson_top + 34 }
+  title = Style { face: :heading, size: 18, color: ink.avocado }
+  column.content.add(typeset.line("THINGS TO FIND OUT", Point(left, lesson_top + 20), title))
+  column.content.add(ink.stroke("M{left} {lesson_top + 28}H{right}", ink.avocado, 2.0))
+  for index, exercise in exercises {
+    column.numbered(index + 1, exercise.question, Style { size: 17 })
+    if index == 0 { add_blanks(edit column, stop_count) }
+    column.y += 5
+  }
+
+  column
+}
+
+// A lettered blank for each spill, for the pupil's pencil.
+fn add_blanks(edit column: Column, count: Int) {
+  for index in 0..count {
+    if index % 4 == 0 { column.y += 26 }
+    x = column.left + 22 + index % 4 * 110
+    label = "{Char(u8('a') + u8(index))}."
+    column.content.add(typeset.line(label, Point(x, column.y), Style { face: :italic, size: 15 }))
+    column.content.add(ink.stroke("M{x + 15} {column.y + 2}h86", ink.brown, 0.8))
+  }
+
+  column.y += 10
 }

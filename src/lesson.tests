@@ -1,0 +1,55 @@
+import ./cooling { Spill }
+import ./geometry { Point }
+
+// An evening on a real house, with a trip that's written by hand.
+fn evening() -> Puzzle {
+  var made = puzzle.invent(1)
+  porch = made.house.decks[0].center()
+  yard = Point(480, 600)
+  made.household.counted = 65
+  made.stops = [
+    Stop { kind: :door, spill: Spill { at: porch, age: 14 } },
+    Stop { kind: :rake, spill: Spill { at: yard, age: 11 } },
+    Stop { kind: :skate, spill: Spill { at: porch, age: 8 } },
+    Stop { kind: :rake, spill: Spill { at: yard, age: 4 } },
+    Stop { kind: :hydrangea, spill: Spill { at: yard, age: 1 } },
+  ]
+
+  made
+}
+
+test "the answers tell what happened" {
+  var rng = random.new(0)
+  route = whole_route(edit rng, evening()).answer
+  expect route.starts_with(
+    "From screen door to rake to roller skate to rake to hydrangea. At 7:51 "
+  )
+  expect route.contains(
+    "At 8:01 the rake was ready for him again. At 8:04 he entered the hydrangea"
+  )
+
+  twice = why_twice(edit rng, evening())
+  expect twice.question.starts_with("Why did Father visit the rake twice?")
+  expect twice.answer.ends_with("he was on a roller skate, and was not consulted.")
+  expect how_long(evening()).answer.starts_with("Less than 7 minutes")
+  expect use_of_steps(evening()).answer.starts_with("3 times.")
+  expect whereabouts(evening()).answer.starts_with("Try the hydrangea,")
+}
+
+test "questions that pick a thing answer for that thing" {
+  var rng = random.new(each(0..12))
+  time = what_time(edit rng, evening())
+  expect time.answer.starts_with(if time.question.contains("skate") { "7:57" } else { "8:04" })
+
+  accusation = blame(edit rng, evening())
+  is_guilty = accusation.question.contains("skate") or accusation.question.contains("hydrangea")
+  expect accusation.answer.starts_with(if is_guilty { "Yes." } else { "No." })
+
+  statement = testimony(edit rng, evening())
+  is_true = statement.question.contains("skate before")
+  expect statement.answer.starts_with(if is_true { "Yes, by 7 " } else { "No. It was 7 " })
+}
+
+test "every final resting place has its ending" {
+  expect trip.final_resting_places.all(kind => mishaps.ending(kind).contains(kind.label))
+}
