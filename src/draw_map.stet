@@ -27,6 +27,45 @@ pub fn figure(puzzle: Puzzle) -> Html {
   framed(Html.join(layers))
 }
 
+// The same map for the answers, with Father's trajectory in place of the evidence. It's printed
+// small, so its marks are large.
+pub fn solution(puzzle: Puzzle) -> Html {
+  house = puzzle.house
+  plan = [
+    ink.fill(map_area, ink.cream),
+    Html.join(house.decks.map(deck => ink.fill(deck, ink.tan))),
+    draw_house.floor(house),
+    draw_house.front(house),
+    Html.join(puzzle.things.map(thing => drawing(thing))),
+  ]
+
+  points = puzzle.path.map(point => "{point.x},{point.y}").join(" ")
+  framed("""
+    <g opacity=".65">{Html.join(plan)}</g>
+    {house.railings.map(railing => ink.fill(railing, ink.avocado))}
+    <polyline class="trajectory" points="{points}" fill="none" stroke="{ink.brown}" stroke-width="7" stroke-dasharray="0.1 13"/>
+    {stop_markers(puzzle)}
+    """)
+}
+
+fn stop_markers(puzzle: Puzzle) -> List<Html> {
+  style = Style { face: :heading, size: 32, anchor: :middle }
+  var markers = List<Html>()
+  for index, stop in puzzle.stops {
+    at = stop.spill.at
+    letter = typeset.line(stop_letter(index), Point(at.x, at.y + 10), style)
+    markers.push("""
+      <g class="stop"><circle cx="{at.x}" cy="{at.y}" r="21" fill="{ink.mustard}" stroke="{ink.brown}" stroke-width="3"/>{letter}</g>
+
+      """)
+  }
+
+  markers
+}
+
+// Stops are lettered, so that they aren't mixed up with the exercises or the crickets.
+pub fn stop_letter(index: Int) -> Text { "{Char(u8('a') + u8(index))}" }
+
 fn framed(content: Html) -> Html {
   "<g clip-path=\"url(#frame)\">\n{content}</g>\n{ink.outline(map_area, "none", 3.0)}"
 }

@@ -9,10 +9,12 @@ import ./puzzle { Puzzle }
 import ./typeset { Column, Style }
 
 const art: Html = embed "art.svg"
-const sheet = Rect { left: 0, top: 0, right: 1100, bottom: 1700 }
+const sheet = Rect { left: 0, top: 0, right: 1100, bottom: 1730 }
 const margin = 70
 const map_top = 212
 const lesson_top = 940
+const answers_area = Rect { left: margin, top: 1436, right: sheet.right - margin, bottom: 1704 }
+const solution_percent = 37
 
 pub fn render(puzzle: Puzzle) -> Text {
   exercises = lesson.exercises(puzzle)
@@ -23,6 +25,7 @@ pub fn render(puzzle: Puzzle) -> Text {
     caption(puzzle),
     ink.group("key", ink.moved(Point(margin, lesson_top), key.draw(puzzle.weather))),
     ink.group("exercises", questions(exercises, puzzle.stops.size).content),
+    answers(exercises, puzzle),
   ]
 
   document: Html = """
@@ -79,7 +82,7 @@ fn questions(exercises: [Exercise], stop_count: Int) -> Column {
   for index, exercise in exercises {
     column.numbered(index + 1, exercise.question, Style { size: 17 })
     if index == 0 { add_blanks(edit column, stop_count) }
-    column.y += 5
+    column.y += 9
   }
 
   column
@@ -90,10 +93,35 @@ fn add_blanks(edit column: Column, count: Int) {
   for index in 0..count {
     if index % 4 == 0 { column.y += 26 }
     x = column.left + 22 + index % 4 * 110
-    label = "{Char(u8('a') + u8(index))}."
+    label = "{draw_map.stop_letter(index)}."
     column.content.add(typeset.line(label, Point(x, column.y), Style { face: :italic, size: 15 }))
     column.content.add(ink.stroke("M{x + 15} {column.y + 2}h86", ink.brown, 0.8))
   }
 
   column.y += 10
+}
+
+// The answers are laid out the right way up, and then turned about their far corner.
+fn answers(exercises: [Exercise], puzzle: Puzzle) -> Html {
+  area = answers_area
+  scale = F64(solution_percent) / 100.0
+  rule = ink.stroke("M{area.left} {area.top - 12}H{area.right}", ink.avocado, 1.0)
+  """
+    {rule}<g class="answers" transform="translate({area.right} {area.bottom}) rotate(180)">
+    <g transform="scale({scale})">{draw_map.solution(puzzle)}</g>
+    {answer_text(exercises).content}</g>
+
+    """
+}
+
+fn answer_text(exercises: [Exercise]) -> Column {
+  left = map_area.width() * solution_percent / 100 + 20
+  var column = Column { left, measure: answers_area.width() - left, y: 16 }
+  title = Style { face: :heading, size: 12, color: ink.avocado }
+  column.content.add(typeset.line("ANSWERS. DO NOT SHOW FATHER.", Point(left, 10), title))
+  for index, exercise in exercises {
+    column.numbered(index + 1, exercise.answer, Style { size: 13 })
+  }
+
+  column
 }
