@@ -33,15 +33,23 @@ pub fn trace(weather: Weather, spills: [Spill]) -> List<Ring> {
     for start in links.keys() {
       var points = List<Point>(), crossing = start
       while links.swap_remove(crossing) is some(next) {
-        points.push(interpolate(crossing, samples, level))
+        points.push(locate(crossing, level, point => weather.warmth_at(spills, point)))
         crossing = next
       }
 
-      if not points.is_empty() { rings.push(Ring { rate, points }) }
+      if not points.is_empty() and not is_speck(points, spills) {
+        rings.push(Ring { rate, points })
+      }
     }
   }
 
   rings
+}
+
+// A peak that barely passes a rate has a ring too small for the samples to trace. It's left out,
+// since the cricket would be sitting on it anyway.
+fn is_speck(points: [Point], spills: [Spill]) -> Bool {
+  spills.any(spill => points.all(point => on_map(point).distance(spill.at) <= cell + 2))
 }
 
 fn sample_point(index: Int) -> Point {
@@ -69,15 +77,19 @@ fn link_crossings(samples: [Int], level: Int) -> Map<Crossing, Crossing> {
   links
 }
 
-fn interpolate(crossing: Crossing, samples: [Int], level: Int) -> Point {
-  warm = sample_point(crossing.warm)
-  cool = sample_point(crossing.cool)
-  above = samples[crossing.warm] - level
-  drop = samples[crossing.warm] - samples[crossing.cool]
-  Point(
-    fineness * warm.x + fineness * (cool.x - warm.x) * above / drop,
-    fineness * warm.y + fineness * (cool.y - warm.y) * above / drop,
-  )
+// Walks along the cell's side a unit at a time. A straight guess from its two ends isn't enough,
+// since the sharp peak of a spill may lie between them.
+fn locate(crossing: Crossing, level: Int, warmth_at: fn(Point) -> Int) -> Point {
+  var warm = sample_point(crossing.warm)
+  dx = (sample_point(crossing.cool).x - warm.x).sign()
+  dy = (sample_point(crossing.cool).y - warm.y).sign()
+  while warmth_at(Point(warm.x + dx, warm.y + dy)) >= level {
+    warm = Point(warm.x + dx, warm.y + dy)
+  }
+
+  drop = warmth_at(warm) - warmth_at(Point(warm.x + dx, warm.y + dy))
+  beyond = fineness * (warmth_at(warm) - level) / drop
+  Point(fineness * warm.x + dx * beyond, fineness * warm.y + dy * beyond)
 }
 
 // The nearest whole point of the map to one of a ring's points.

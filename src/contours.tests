@@ -29,3 +29,11 @@ test "a ring around no spill is refused" {
   spills = [fresh(200, 300), fresh(700, 300)]
   expect not show_each_spill(trace(evening, spills), spills[..1])
 }
+
+// The pupil found rings that ran through the middle of such a spill, and not around it.
+test "every ring goes around a peak that lies between samples and barely passes a rate" {
+  weather = Weather { air_degrees: 54, breeze: each(cooling.Breeze.all) }
+  spills = [Spill { at: each(Point(518, 650), Point(519, 651)), age: 7 }]
+  rings = trace(weather, spills)
+  expect rings.size >= 4 and rings.all(ring => ring.surrounds(spills[0].at))
+}

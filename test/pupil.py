@@ -124,10 +124,10 @@ def check_page(svg):
     hour, minute = map(int, re.search(r"residence, (\d+):(\d+)", words(page)).groups())
     times = ["%d:%02d" % divmod(60 * hour + minute - age, 60) for age in ages]
 
-    # A number is rounded to a whole chirp, and a line is straight between samples.
+    # A number is rounded to a whole chirp, and a line to a tenth of a unit.
     rate_at = model_from_key(key, list(zip(places, ages)))
     assert all(abs(rate_at(at) - rate) < 0.6 for at, rate in crickets.items())
-    assert all(abs(rate_at(point) - rate) < 2 for rate, ring in rings for point in ring)
+    assert all(abs(rate_at(point) - rate) < 0.6 for rate, ring in rings for point in ring)
 
     printed = words(answers)
     assert "rotate(180)" in answers.get("transform")
