@@ -75,7 +75,7 @@ fn draft(edit rng: Rng, seed: u32) -> Puzzle? {
   objects = try things.furnish(edit rng, home)
   stops = try trip.plan(edit rng, weather, home, objects)
   obstacles = home.barriers() + objects.map(thing => thing.footprint())
-  path = try route.through(stops.map(stop => stop.spill.at), obstacles)
+  path = try route.through(stops.map(stop => stop.spill.at), obstacles, home.steps)
   spills = trip.spills(stops)
   rings = contours.trace(weather, spills)
   bystanders = crickets.seat_bystanders(edit rng, weather, spills, rings, home, objects)

@@ -25,9 +25,11 @@ pub fn is_clear(path: [Point], barriers: [Rect]) -> Bool {
   }
 }
 
-// Returns a path through the stops in order, or none if one of them can't be reached.
-pub fn through(stops: [Point], obstacles: [Rect]) -> List<Point>? {
+// Returns a path through the stops in order, or none if one of them can't be reached. It's only
+// on the steps when it has to be, since an exercise counts those times.
+pub fn through(stops: [Point], obstacles: [Rect], steps: Rect) -> List<Point>? {
   padded = obstacles.map(obstacle => obstacle.grown(elbow_room))
+  padded_and_steps = padded + [steps]
   places = stops + corners(obstacles)
 
   // A shortest way around boxes only ever turns at their corners.
@@ -45,7 +47,10 @@ pub fn through(stops: [Point], obstacles: [Rect]) -> List<Point>? {
   for stop in 1..stops.size {
     way = try network.shortest_path(stop - 1, stop, lengths)
     for i in 1..way.nodes.size {
-      path.extend(lurch(places[way.nodes[i - 1]], places[way.nodes[i]], padded))
+      from = places[way.nodes[i - 1]]
+      to = places[way.nodes[i]]
+      avoided = if steps.is_missed_by(from, to) { padded_and_steps[..] } else { padded[..] }
+      path.extend(lurch(from, to, avoided))
     }
   }
 

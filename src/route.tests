@@ -1,13 +1,21 @@
 const fence = Rect { left: 300, top: 0, right: 308, bottom: 400 }
+const steps = Rect { left: 600, top: 200, right: 648, bottom: 284 }
 const near_side = Point { x: 200, y: 100 }
 const far_side = Point { x: 400, y: 100 }
 
 test "a route goes around the end of a fence, and comes back" {
-  path = through([near_side, far_side, near_side], [fence]) else panic("there's a way")
+  path = through([near_side, far_side, near_side], [fence], steps) else panic("there's a way")
   expect path.first() == near_side and path.has(far_side) and path.last() == near_side
   expect path.any(point => point.y > fence.bottom)
   expect is_clear(path, [fence])
 }
 
 expect not is_clear([near_side, far_side], [fence])
-expect through([near_side, far_side], [Rect { ..fence, bottom: map_area.bottom }]) is none
+expect through([near_side, far_side], [Rect { ..fence, bottom: map_area.bottom }], steps) is none
+
+test "going past the foot of the steps, Father doesn't veer onto them" {
+  above = Point(656, 150)
+  below = Point(656, 340)
+  path = through([above, below, above], [], steps) else panic("there's a way")
+  expect is_clear(path, [steps])
+}
