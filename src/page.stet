@@ -82,7 +82,7 @@ fn questions(exercises: [Exercise], stop_count: Int) -> Column {
   for index, exercise in exercises {
     column.numbered(index + 1, exercise.question, Style { size: 17 })
     if index == 0 { add_blanks(edit column, stop_count) }
-    column.y += 9
+    column.y += 5
   }
 
   column
