@@ -8,7 +8,7 @@ import ./house { House }
 import ./household { Household, pick }
 import ./route
 import ./things { Thing }
-import ./trip { Stop }
+import ./trip { Plot, Stop }
 
 pub data Puzzle {
   seed: u32,
@@ -45,8 +45,11 @@ pub fn invent(seed: u32) -> Puzzle {
   claim route.never_touches(result.path, result.house.barriers())
 
   var rng = random.new(seed)
+
+  // The plot is kept from draft to draft, or most pages would get the one that's easiest to fit.
+  plot = trip.choose_plot(edit rng)
   loop {
-    puzzle = draft(edit rng, seed) else continue
+    puzzle = draft(edit rng, seed, plot) else continue
     if not puzzle.is_fair() { continue }
     prove every later in 0..puzzle.stops.size {
       every earlier in 0..later {
@@ -66,14 +69,14 @@ fn Puzzle.is_fair(self) -> Bool {
     and route.is_clear(@path, @house.barriers())
 }
 
-fn draft(edit rng: Rng, seed: u32) -> Puzzle? {
+fn draft(edit rng: Rng, seed: u32, plot: Plot) -> Puzzle? {
   claim if result is some(puzzle) { puzzle.has_honest_crickets() }
 
   family = household.choose(edit rng)
   weather = Weather { air_degrees: rng.between(52, 62), breeze: pick(edit rng, Breeze.all) }
   home = house.build(edit rng)
-  objects = try things.furnish(edit rng, home)
-  stops = try trip.plan(edit rng, weather, home, objects)
+  objects = try things.furnish(edit rng, home, [plot.revisited, plot.ending])
+  stops = try trip.plan(edit rng, plot, weather, home, objects)
   obstacles = home.barriers() + objects.map(thing => thing.footprint())
   path = try route.through(stops.map(stop => stop.spill.at), obstacles, home.steps)
   spills = trip.spills(stops)

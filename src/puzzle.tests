@@ -10,11 +10,16 @@ test "Father starts at the door, visits one thing twice, and ends somewhere that
 }
 
 test "every shape of house comes up, and every thing gets its turn" {
+  set_time_limit(120s)
   puzzles = List.filled_by(100, seed => invent(u32(seed)))
   expect puzzles.count(puzzle => puzzle.house.wing is not none) >= 15
   expect puzzles.count(puzzle => puzzle.house.decks.size == 2) >= 15
   expect puzzles.count(puzzle => puzzle.house.has_side_steps()) >= 10
   expect Set.of(puzzles.map(puzzle => puzzle.house.decks[0])).size == 100
+  for ending in trip.final_resting_places {
+    expect 5 <= puzzles.count(puzzle => puzzle.stops.last()?.kind == ending) <= 45
+  }
+
   for kind in things.Kind.all {
     expect puzzles.any(puzzle => puzzle.stops.any(stop => stop.kind == kind))
   }

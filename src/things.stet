@@ -59,13 +59,17 @@ pub fn Thing.footprint(self) -> Rect {
   )
 }
 
-// Returns the door and then the other things, or none if one of them found no room.
-pub fn furnish(edit rng: Rng, house: House) -> List<Thing>? {
+// Returns the door and then the other things, or none if one of them found no room. Each kind
+// that's `needed` is among them.
+pub fn furnish(edit rng: Rng, house: House, needed: [Kind]) -> List<Thing>? {
+  require needed.size <= 2
+
   var things: List<Thing> = [Thing { kind: :door, at: house.door.center() }]
-  extra_count = rng.between(2, 3)
-  for kind in on_every_map + rng.sample(on_some_maps, extra_count) {
-    things.push(try place(edit rng, kind, house, things))
-  }
+  var extras = copy on_some_maps
+  rng.shuffle(edit extras)
+  extras.sort_by(kind => not needed.has(kind))
+  extras.truncate(rng.between(2, 3))
+  for kind in on_every_map + extras { things.push(try place(edit rng, kind, house, things)) }
 
   things
 }

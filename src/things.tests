@@ -6,12 +6,13 @@ test "a furnished house has what the spec names, and nothing overlaps" {
   for seed in 0..200 {
     var rng = random.new(seed)
     home = house.build(edit rng)
-    things = furnish(edit rng, home) else continue
+    things = furnish(edit rng, home, [:hose, :pool]) else continue
     furnished += 1
     for name in ["screen door", "swing", "roller skate", "dog", "rake", "hammock", "hydrangea"] {
       expect things.count(thing => thing.kind.label == name) == 1
     }
 
+    expect things.count(thing => thing.kind is :hose | :pool) == 2
     for index in 1..things.size {
       area = things[index].footprint()
       expect map_area.encloses(area)

@@ -14,7 +14,23 @@ data Site { kind: Kind, at: Point }
 
 // Only a long thing has room for a patch at each end. It's usually the rake.
 const worth_revisiting: List<Kind> = [:rake, :rake, :rake, :hammock, :hose]
-pub const final_resting_places: List<Kind> = [:hydrangea, :hammock, :pool, :wheelbarrow, :swing]
+
+pub const final_resting_places: List<Kind> = [
+  :hydrangea,
+  :hydrangea,
+  :hammock,
+  :pool,
+  :wheelbarrow,
+  :swing,
+]
+
+// The two fixed points of the story.
+pub data Plot { revisited: Kind, ending: Kind }
+
+pub fn choose_plot(edit rng: Rng) -> Plot {
+  revisited = pick(edit rng, worth_revisiting)
+  Plot { revisited, ending: pick(edit rng, final_resting_places.filter(kind => kind != revisited)) }
+}
 
 // The farthest that a spill lands from the thing that caused it.
 const splash = 34
@@ -25,11 +41,15 @@ pub fn spills(stops: [Stop]) -> List<Spill> { stops.map(stop => stop.spill) }
 pub fn cricket_room(at: Point) -> Rect { Rect(at.x - 19, at.y - 24, at.x + 19, at.y + 10) }
 
 // Returns the stops in the order that they happened, or none if this yard has no room for them.
-pub fn plan(edit rng: Rng, weather: Weather, house: House, things: [Thing]) -> List<Stop>? {
-  revisited = pick(edit rng, worth_revisiting)
-  ending = pick(edit rng, final_resting_places.filter(kind => kind != revisited))
+pub fn plan(
+  edit rng: Rng,
+  plot: Plot,
+  weather: Weather,
+  house: House,
+  things: [Thing],
+) -> List<Stop>? {
   var sites = List<Site>()
-  for kind in [:door, revisited, revisited, ending] {
+  for kind in [:door, plot.revisited, plot.revisited, plot.ending] {
     sites.push(try find_site(edit rng, kind, weather, house, things, sites))
   }
 
