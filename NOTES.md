@@ -16,3 +16,15 @@
 5. The answers at the foot of the page agree with the map.
 6. I can read the page: no cricket hides another or an object, and no text runs out of its place.
 7. Every page has its steps, swing, roller skate and dog, and a new run gives a new house.
+
+## Other rules
+- A trip has six to eight spills, at least three of them on the porch. They're two to four minutes
+  apart, and the latest is one minute old.
+- Father visits exactly one thing twice, with another in between. It's the rake, the hammock or the
+  garden hose, since only those are long enough for a patch at each end.
+- He ends at the hydrangea, the hammock, the wading pool, the wheelbarrow or the swing.
+- At least one object on each map is innocent.
+- Walls and railings stop Father, but not warmth.
+- A ring so small that its cricket would cover it isn't drawn.
+- The colors are mustard, avocado and brown, with their tints, on cream paper.
+- A case number gives the same page until the program is changed.
