@@ -147,6 +147,7 @@ pub proof fn ranking_gives_the_order(
   claim weather.chirps_at(spills, spills[earlier].at) + 4
     <= weather.chirps_at(spills, spills[later].at)
 
+  // Each of the two crickets feels only its own spill, and the earlier spill has cooled for longer.
   witness_tells_the_age(weather, spills, earlier)
   witness_tells_the_age(weather, spills, later)
   older_is_drowsier(weather, spills[earlier].age, spills[later].age)

@@ -110,6 +110,7 @@ spec fn Rect.straddles(self, a: Point, b: Point) -> Bool {
 proof fn a_hit_straddles(rect: Rect, a: Point, b: Point, part: Int, whole: Int) {
   claim if rect.has_point_along(a, b, part, whole) { rect.straddles(a, b) }
 
+  // Whichever way the line runs, the hit lies between two opposite corners.
   side_from_hit(a, b, rect.left, rect.top, part, whole)
   side_from_hit(a, b, rect.right, rect.top, part, whole)
   side_from_hit(a, b, rect.left, rect.bottom, part, whole)
@@ -128,5 +129,6 @@ proof fn side_from_hit(a: Point, b: Point, x: Int, y: Int, part: Int, whole: Int
     exact_side(a, b, x, y) <= 0
   }
 
+  // Moving the origin along the line changes nothing.
   prove exact_side(a, b, x, y) * whole == (b.x - a.x) * down - (b.y - a.y) * across
 }
