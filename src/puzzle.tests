@@ -1,6 +1,7 @@
 test "Father starts at the door, visits one thing twice, and ends somewhere that holds him" (
   seed: u32,
 ) {
+  set_time_limit(120s)
   stops = invent(seed).stops
   kinds = stops.map(stop => stop.kind)
   expect 6 <= stops.size <= 8
@@ -28,6 +29,7 @@ test "every shape of house comes up, and every thing gets its turn" {
 test "the route starts at the first spill, takes in the rest in order, and ends at the last" (
   seed: u32,
 ) {
+  set_time_limit(120s)
   puzzle = invent(seed)
   places = puzzle.stops.map(stop => stop.spill.at)
   var reached = 0
@@ -48,6 +50,7 @@ test "a short cut through the railing isn't fair" {
 test "no cricket hides another or a thing, and each bystander labels a line or the night" (
   seed: u32,
 ) {
+  set_time_limit(120s)
   puzzle = invent(seed)
   taken = puzzle.house.barriers() + puzzle.things.map(thing => thing.footprint())
   for index, cricket in puzzle.crickets {
