@@ -64,12 +64,16 @@ fn breeze_and_scale(weather: Weather) -> Html {
   heading = F64(weather.breeze.dy).atan2(F64(weather.breeze.dx)).to_degrees().round()
   bar = Rect(area.right - inset - 5 * units_per_foot, 101, area.right - inset, 108)
   arrow = ink.shape("M-13-2.5h14v-5l13 7.5l-13 7.5v-5h-14z", ink.avocado, 1.0)
-  Html.join([
-    "<g class=\"breeze\" transform=\"translate(430 54) rotate({heading})\">{arrow}</g>\n",
-    typeset.line("Breeze", Point(430, 84), centered),
+  scale = [
     ink.outline(bar, ink.tan, 1.1),
     ink.stroke(ink.columns(bar, units_per_foot), ink.brown, 1.1),
     typeset.line("5 feet", Point(bar.center().x, 123), centered),
+  ]
+
+  Html.join([
+    "<g class=\"breeze\" transform=\"translate(430 54) rotate({heading})\">{arrow}</g>\n",
+    typeset.line("Breeze", Point(430, 84), centered),
+    ink.group("scale", Html.join(scale)),
   ])
 }
 

@@ -94,8 +94,9 @@ fn add_blanks(edit column: Column, count: Int) {
     if index % 4 == 0 { column.y += 26 }
     x = column.left + 22 + index % 4 * 110
     label = "{draw_map.stop_letter(index)}."
-    column.content.add(typeset.line(label, Point(x, column.y), Style { face: :italic, size: 15 }))
-    column.content.add(ink.stroke("M{x + 15} {column.y + 2}h86", ink.brown, 0.8))
+    letter = typeset.line(label, Point(x, column.y), Style { face: :italic, size: 15 })
+    rule = ink.stroke("M{x + 15} {column.y + 2}h86", ink.brown, 0.8)
+    column.content.add(ink.group("blank", "{letter}{rule}"))
   }
 
   column.y += 10

@@ -4,6 +4,7 @@ key says, and then turns the page over to check the answers. An argument sets ho
 import math
 import os
 import re
+import string
 import subprocess
 import sys
 from xml.etree import ElementTree
@@ -23,6 +24,10 @@ def words(node):
 
 def numbers(node, *names):
     return tuple(float(node.get(name)) for name in names)
+
+
+def place_of(drawing):
+    return numbers(tagged(drawing, "use")[0], "x", "y")
 
 
 def points(text):
@@ -64,6 +69,56 @@ def rank_patches(rings, crickets):
     return sorted(places, key=crickets.get)
 
 
+def check_heavy_numbers(figure, key, places):
+    assert "A heavy number marks the middle of a spill." in words(key)
+    heavy, light = {}, {}
+    for cricket in classed(figure, "cricket"):
+        [number] = tagged(cricket, "text")
+        sizes = heavy if number.get("font-weight") == "bold" else light
+        sizes[place_of(cricket)] = float(number.get("font-size"))
+    assert heavy.keys() == set(places), "the heavy numbers aren't the ones in the spills"
+    assert min(heavy.values()) > max(light.values()), "a bystander's number is as large as a spill's"
+
+
+def check_patches(rings, crickets, places):
+    """Whichever ring the pupil takes for the edge of a patch, its fastest cricket is in a spill."""
+    shown = set()
+    for _, ring in rings:
+        inside = [at for at in crickets if surrounds(ring, at)]
+        fastest = max(crickets[at] for at in inside)
+        assert all(at in places for at in inside if crickets[at] == fastest), "a bystander is fastest"
+        spills = [at for at in inside if at in places]
+        if len(spills) == 1 and all(math.dist(point, spills[0]) > 24 for point in ring):
+            shown.add(spills[0])
+    assert shown == set(places), "a spill has no ring to itself that shows around its cricket"
+
+
+def read_chart(key):
+    """Returns the minutes under each bar, by the rate on top of it."""
+    [chart] = classed(key, "chart")
+    minutes, heights = {}, {}
+    for bar in tagged(chart, "rect"):
+        left, top, width, height = numbers(bar, "x", "y", "width", "height")
+        (above, rate), (below, age) = sorted(
+            (float(text.get("y")), int(text.text)) for text in tagged(chart, "text")
+            if text.text.isdigit() and left < float(text.get("x")) < left + width)
+        assert above < top and top + height < below and rate not in minutes
+        minutes[rate], heights[rate] = age, height
+    per_chirp = max(heights.values()) / max(heights)
+    assert all(abs(height - rate * per_chirp) < 1 for rate, height in heights.items()), "a bar is off"
+    return minutes
+
+
+def measure_foot(key):
+    """Returns the length of a foot on the map, by the key's scale bar and its ticks."""
+    [scale] = classed(key, "scale")
+    feet = int(re.fullmatch(r"(\d+) feet", words(scale))[1])
+    left, width = numbers(tagged(scale, "rect")[0], "x", "width")
+    ticks = [float(x) for x in re.findall(r"M(\d+)", tagged(scale, "path")[0].get("d"))]
+    assert ticks == [left + width * foot / feet for foot in range(1, feet)], "the ticks aren't feet"
+    return width / feet
+
+
 def model_from_key(key, spills):
     """Returns the chirp rate at any point, by the numbers that the key prints."""
     night, per_degree, fresh, downwind, upwind = map(int, re.search(
@@ -71,7 +126,7 @@ def model_from_key(key, spills):
         r"(\d+) feet upwind, fading to a quarter", words(key)).groups())
     breeze = math.radians(float(re.search(
         r"rotate\((.*)\)", classed(key, "breeze")[0].get("transform"))[1]))
-    foot = 20
+    foot = measure_foot(key)
 
     def rate_at(point):
         warmth = 0
@@ -84,11 +139,40 @@ def model_from_key(key, spills):
     return rate_at
 
 
+def check_model(key, spills, crickets, rings):
+    # A number is rounded to a whole chirp, and a line to a tenth of a unit.
+    rate_at = model_from_key(key, spills)
+    assert all(abs(rate_at(at) - rate) < 0.6 for at, rate in crickets.items()), "a cricket is off"
+    assert all(abs(rate_at(at) - rate) < 0.6 for rate, ring in rings for at in ring), "a line is off"
+    for rate, age in read_chart(key).items():
+        assert round(model_from_key(key, [((0, 0), age)])((0, 0))) == rate, "the chart is off"
+
+    # No line is missing either. These probes are outside the specks that aren't drawn.
+    probes = [(x + dx, y + dy) for x, y in crickets for dx, dy in [(-9, -9), (9, 9)]]
+    for level in map(int, words(classed(key, "tints")[0]).split()):
+        for probe in probes:
+            is_tinted = any(surrounds(ring, probe) for rate, ring in rings if rate == level)
+            excess = rate_at(probe) - level
+            assert abs(excess) < 0.6 or is_tinted == (excess > 0), f"the tint is wrong at {probe}"
+
+
+def check_letters(exercises, answers, places):
+    """Exercise 1 has a lettered blank for each spill, and the answer map has the same letters."""
+    letters = string.ascii_lowercase[:len(places)]
+    blanks = sorted(classed(exercises, "blank"),
+                    key=lambda blank: numbers(tagged(blank, "text")[0], "y", "x"))
+    assert [words(blank) for blank in blanks] == [f"{letter}." for letter in letters], "wrong blanks"
+    assert len({tagged(blank, "path")[0].get("d") for blank in blanks}) == len(places)
+    for stop, letter, place in zip(classed(answers, "stop"), letters, places, strict=True):
+        x, y, radius = numbers(tagged(stop, "circle")[0], "cx", "cy", "r")
+        assert (words(stop), (x, y)) == (letter, place), "the answer map has a wrong letter"
+        assert math.dist(numbers(tagged(stop, "text")[0], "x", "y"), place) < radius
+
+
 def check_trajectory(figure, answers, places):
     """Returns how many times the dotted line goes over the steps."""
     path = points(classed(answers, "trajectory")[0].get("points"))
-    marks = [numbers(tagged(stop, "circle")[0], "cx", "cy") for stop in classed(answers, "stop")]
-    assert marks == places and path[0] == places[0] and path[-1] == places[-1]
+    assert path[0] == places[0] and path[-1] == places[-1]
     remaining = iter(path)
     assert all(place in remaining for place in places), "the dots miss a spill"
 
@@ -110,24 +194,24 @@ def check_trajectory(figure, answers, places):
 
 def check_page(svg):
     page = ElementTree.fromstring(svg)
-    figure, key, answers = (classed(page, name)[0] for name in ["map", "key", "answers"])
+    figure, key, exercises, answers = (
+        classed(page, name)[0] for name in ["map", "key", "exercises", "answers"])
     things = {words(thing): tagged(thing, "rect")[0] for thing in classed(figure, "thing")}
     assert {"swing", "roller skate", "dog"} <= things.keys() and "steps" in words(figure)
-    crickets = {numbers(tagged(cricket, "use")[0], "x", "y"): int(words(cricket))
-                for cricket in classed(figure, "cricket")}
+    crickets = {place_of(cricket): int(words(cricket)) for cricket in classed(figure, "cricket")}
     rings = read_rings(figure, key)
 
     places = rank_patches(rings, crickets)
     route = [min(things, key=lambda name: gap(at, things[name])) for at in places]
-    chart = [int(word) for word in words(classed(key, "chart")[0]).split() if word.isdigit()]
-    ages = [dict(zip(chart[::2], chart[1::2]))[crickets[at]] for at in places]
+    chart = read_chart(key)
+    ages = [chart[crickets[at]] for at in places]
     hour, minute = map(int, re.search(r"residence, (\d+):(\d+)", words(page)).groups())
     times = ["%d:%02d" % divmod(60 * hour + minute - age, 60) for age in ages]
 
-    # A number is rounded to a whole chirp, and a line to a tenth of a unit.
-    rate_at = model_from_key(key, list(zip(places, ages)))
-    assert all(abs(rate_at(at) - rate) < 0.6 for at, rate in crickets.items())
-    assert all(abs(rate_at(point) - rate) < 0.6 for rate, ring in rings for point in ring)
+    check_patches(rings, crickets, places)
+    check_heavy_numbers(figure, key, places)
+    check_model(key, list(zip(places, ages)), crickets, rings)
+    check_letters(exercises, answers, places)
 
     printed = words(answers)
     assert "rotate(180)" in answers.get("transform")
