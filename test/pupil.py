@@ -2,37 +2,11 @@
 """Does the homework. It sees only the SVG that the built program prints, solves the map by what the
 key says, and then turns the page over to check the answers. An argument sets how many pages."""
 import math
-import os
 import re
 import string
-import subprocess
-import sys
-from xml.etree import ElementTree
 
-
-def classed(node, name):
-    return [child for child in node.iter() if child.get("class") == name]
-
-
-def tagged(node, tag):
-    return list(node.iter("{http://www.w3.org/2000/svg}" + tag))
-
-
-def words(node):
-    return " ".join(text.text for text in tagged(node, "text"))
-
-
-def numbers(node, *names):
-    return tuple(float(node.get(name)) for name in names)
-
-
-def place_of(drawing):
-    return numbers(tagged(drawing, "use")[0], "x", "y")
-
-
-def points(text):
-    values = [float(value) for value in re.findall(r"-?[\d.]+", text)]
-    return list(zip(values[::2], values[1::2]))
+import homework
+from pages import check_each, classed, numbers, place_of, points, tagged, words
 
 
 def gap(point, rect):
@@ -192,12 +166,33 @@ def check_trajectory(figure, answers, places):
     return crossings
 
 
-def check_page(svg):
-    page = ElementTree.fromstring(svg)
+def check_same_map(figure, answers):
+    """The answer map has the figure's walls, railings, steps and objects, in the same places."""
+    def boxes(nodes):
+        return {numbers(rect, "x", "y", "width", "height")
+                for node in nodes for rect in tagged(node, "rect")}
+
+    def drawings(nodes):
+        return {(use.get("href"), place_of(use)) for node in nodes for use in tagged(node, "use")}
+
+    for name in ["wall", "railings", "steps"]:
+        assert boxes(classed(figure, name)) <= boxes([answers]), f"the answer map lacks its {name}"
+    assert drawings([answers]) == drawings([figure]) - drawings(classed(figure, "cricket"))
+
+
+def check_trip(route, ages, things):
+    assert 6 <= len(route) <= 8 and route[0] == "screen door"
+    assert ages[-1] == 1 and all(2 <= older - newer <= 4 for older, newer in zip(ages, ages[1:]))
+    assert things.keys() - set(route), "no object is innocent"
+
+
+def check_page(page):
+    """Returns the kinds of exercise that the page has."""
     figure, key, exercises, answers = (
         classed(page, name)[0] for name in ["map", "key", "exercises", "answers"])
     things = {words(thing): tagged(thing, "rect")[0] for thing in classed(figure, "thing")}
-    assert {"swing", "roller skate", "dog"} <= things.keys() and "steps" in words(figure)
+    assert {"screen door", "swing", "roller skate", "dog", "rake", "hammock", "hydrangea"} <= set(things)
+    assert "steps" in words(figure)
     crickets = {place_of(cricket): int(words(cricket)) for cricket in classed(figure, "cricket")}
     rings = read_rings(figure, key)
 
@@ -212,17 +207,12 @@ def check_page(svg):
     check_heavy_numbers(figure, key, places)
     check_model(key, list(zip(places, ages)), crickets, rings)
     check_letters(exercises, answers, places)
+    check_same_map(figure, answers)
 
-    printed = words(answers)
-    assert "rotate(180)" in answers.get("transform")
-    assert f"1. From {' to '.join(route)}. At" in printed, route
-    assert re.findall(r"At (\d+:\d+)", printed) == times
-    twice = next(name for name in route if route.count(name) == 2)
-    assert f"Why did Father visit the {twice} twice?" in words(page)
+    check_trip(route, ages, things)
     crossings = check_trajectory(figure, answers, places)
-    if "Count all methods" in words(page):
-        assert f"5. {crossings} time" in printed
 
+    assert "rotate(180)" in answers.get("transform")
     height = float(page.get("height"))
     turned_at = points(answers.get("transform"))[0][1]
     assert turned_at < height
@@ -230,15 +220,9 @@ def check_page(svg):
     key_bottom = points(key[0].get("transform"))[0][1] + float(tagged(key, "rect")[0].get("height"))
     assert turned_at - lowest > key_bottom + 20, "the answers run into the key"
 
-
-def run(*arguments):
-    return subprocess.run([os.environ["PROGRAM"], *arguments], check=True, capture_output=True).stdout
+    return homework.check(exercises, answers, homework.Findings(things, route, ages, times, crossings))
 
 
-page_count = int(sys.argv[1]) if len(sys.argv) > 1 else 150
-for seed in [*range(page_count), 2**32 - 1]:
-    try:
-        check_page(run("--seed", str(seed)))
-    except Exception:
-        print(f"The pupil is stuck on case {seed}.")
-        raise
+if __name__ == "__main__":
+    met = set().union(*check_each(check_page))
+    assert met == homework.EVERY_KIND, f"never set: {homework.EVERY_KIND - met}"

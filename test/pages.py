@@ -1,0 +1,51 @@
+"""Prints pages with the built program, and finds things in their SVG."""
+import os
+import re
+import subprocess
+import sys
+from concurrent.futures import ProcessPoolExecutor
+from functools import partial
+from xml.etree import ElementTree
+
+SVG = "{http://www.w3.org/2000/svg}"
+USUAL_PAGE_COUNT = 150
+
+
+def classed(node, name):
+    return [child for child in node.iter() if child.get("class") == name]
+
+
+def tagged(node, tag):
+    return list(node.iter(SVG + tag))
+
+
+def words(node):
+    return " ".join(text.text for text in tagged(node, "text"))
+
+
+def numbers(node, *names):
+    return tuple(float(node.get(name)) for name in names)
+
+
+def place_of(drawing):
+    return numbers(tagged(drawing, "use")[0], "x", "y")
+
+
+def points(text):
+    values = [float(value) for value in re.findall(r"-?[\d.]+", text)]
+    return list(zip(values[::2], values[1::2]))
+
+
+def check_case(check, seed):
+    command = [os.environ["PROGRAM"], "--seed", str(seed)]
+    try:
+        return check(ElementTree.fromstring(subprocess.check_output(command, timeout=60)))
+    except Exception as error:
+        raise AssertionError(f"case {seed}: {error!r}") from error
+
+
+def check_each(check, special_cases=()):
+    """Returns what `check` says of each page. The script's argument can ask for more pages."""
+    count = max([USUAL_PAGE_COUNT, *map(int, sys.argv[1:])])
+    with ProcessPoolExecutor(4) as pool:
+        return list(pool.map(partial(check_case, check), [*special_cases, *range(count), 2**32 - 1]))
