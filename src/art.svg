@@ -129,7 +129,7 @@
   <path d="M8.5-.5h.1" stroke="#fbf4dc" stroke-width="1.8"/>
 </g>
 <g id="cricket-west"><use href="#cricket" transform="scale(-1 1)"/></g>
-<g id="drowsy" stroke="#452a14" fill="none"><path d="M20-13h4l-4 5h4M26-19h3l-3 4h3"/></g>
+<g id="drowsy" stroke="#452a14" fill="none"><path d="M16.5-17h4l-4 5h4M19.5-24h3l-3 4h3"/></g>
 <g id="shrill" stroke="#fbf4dc" stroke-width="1.6">
-  <path d="M19-15l5-2M17-22l4-4M21-8h5M-19-15l-5-2M-17-22l-4-4M-21-8h-5"/>
+  <path d="M18-17l4-1.5M17-22l3-3M18-12h4M-18-17l-4-1.5M-17-22l-3-3M-18-12h-4"/>
 </g>

@@ -1,7 +1,7 @@
 // Draws the house as a pictorial map does: the ground from above, and the walls from the front.
 import markup
 import ./geometry { Point, Rect, map_area }
-import ./house { House }
+import ./house { House, wing_roof }
 import ./ink
 
 const window_spacing = 96
@@ -45,7 +45,7 @@ pub fn railings(house: House) -> Html {
 pub fn front(house: House) -> Html {
   body = house.body
   var parts: List<Html> = [siding(body)]
-  parts.push(ink.outline(Rect(body.left - 10, -2, body.right + 10, 34), "url(#shingles)"))
+  parts.push(ink.outline(house.roof(), "url(#shingles)"))
   for index, x in window_places(house) {
     // Mother has the first window. She saw everything, and is not a witness.
     parts.push(ink.picture(if index == 0 { "mother" } else { "window" }, Point(x, 80)))
@@ -92,12 +92,13 @@ fn screen_door(door: Rect) -> Html {
 
 fn gabled_wing(wing: Rect) -> Html {
   middle = wing.center().x
-  eaves = wing.bottom - 92
+  roof = wing_roof(wing)
+  eaves = roof.bottom
   peak = eaves - 52
-  gable = "M{wing.left - 8} {eaves}L{middle} {peak}L{wing.right + 8} {eaves}"
+  gable = "M{roof.left} {eaves}L{middle} {peak}L{roof.right} {eaves}"
   Html.join([
     siding(wing),
-    ink.shape("{gable}V-2H{wing.left - 8}z", "url(#shingles)"),
+    ink.shape("{gable}V{roof.top}H{roof.left}z", "url(#shingles)"),
     ink.stroke("{gable}M{middle} {peak}V0", ink.brown, 4.0),
     ink.shape("M{middle - 9} {eaves - 8}a9 11 0 0 1 18 0v6h-18z", ink.mustard, 1.2),
     ink.picture("window", Point(middle, wing.bottom - 50)),

@@ -29,6 +29,17 @@ pub fn House.walls(self) -> List<Rect> {
 // All that Father can't pass through.
 pub fn House.barriers(self) -> List<Rect> { @walls() + @railings }
 
+// The roofs overhang the walls.
+pub fn House.roof(self) -> Rect { Rect(@body.left - 10, -2, @body.right + 10, 34) }
+pub fn wing_roof(wing: Rect) -> Rect { Rect(wing.left - 8, -2, wing.right + 8, wing.bottom - 92) }
+
+// All that a cricket would be lost against, with a margin for outlines and the railings' posts.
+pub fn House.drawn_parts(self) -> List<Rect> {
+  var parts = @barriers() + [@steps, @roof()]
+  if @wing is some(wing) { parts.push(wing_roof(wing)) }
+  parts.map(part => part.grown(2))
+}
+
 pub fn House.is_on_porch(self, point: Point) -> Bool { @decks.any(deck => deck.has(point)) }
 
 pub fn House.has_side_steps(self) -> Bool { @steps.top < @decks[0].bottom }

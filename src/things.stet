@@ -40,6 +40,9 @@ const on_some_maps: List<Kind> = [
 
 pub const label_size = 15
 
+// Outlines, and the paper that's cleared around a label, reach this far past a thing's size.
+const bleed = 2
+
 // Things stand at least this far apart, so that Father can get between them.
 const aisle = 44
 
@@ -56,7 +59,7 @@ pub fn Thing.footprint(self) -> Rect {
     @at.y - half_height,
     @at.x + half_width,
     @at.y + half_height + label_height,
-  )
+  ).grown(bleed)
 }
 
 // Returns the door and then the other things, or none if one of them found no room. Each kind

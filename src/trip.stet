@@ -37,8 +37,8 @@ const splash = 34
 
 pub fn spills(stops: [Stop]) -> List<Spill> { stops.map(stop => stop.spill) }
 
-// The room that a cricket at this point takes up, with its number above it.
-pub fn cricket_room(at: Point) -> Rect { Rect(at.x - 19, at.y - 24, at.x + 19, at.y + 10) }
+// The room that a cricket at this point takes up, with its number and its marks of mood.
+pub fn cricket_room(at: Point) -> Rect { Rect(at.x - 23, at.y - 26, at.x + 23, at.y + 10) }
 
 // Returns the stops in the order that they happened, or none if this yard has no room for them.
 pub fn plan(
@@ -94,8 +94,7 @@ fn find_site(
 pub fn has_room_for_cricket(at: Point, house: House, things: [Thing]) -> Bool {
   room = cricket_room(at)
   map_area.encloses(room.grown(8))
-    and not house.barriers().any(barrier => barrier.grown(2).touches(room))
-    and not house.steps.touches(room)
+    and not house.drawn_parts().any(part => part.touches(room))
     and not things.any(thing => thing.footprint().touches(room))
 }
 

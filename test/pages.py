@@ -44,8 +44,8 @@ def check_case(check, seed):
         raise AssertionError(f"case {seed}: {error!r}") from error
 
 
-def check_each(check, special_cases=()):
+def check_each(check):
     """Returns what `check` says of each page. The script's argument can ask for more pages."""
     count = max([USUAL_PAGE_COUNT, *map(int, sys.argv[1:])])
     with ProcessPoolExecutor(4) as pool:
-        return list(pool.map(partial(check_case, check), [*special_cases, *range(count), 2**32 - 1]))
+        return list(pool.map(partial(check_case, check), [*range(count), 2**32 - 1]))

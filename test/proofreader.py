@@ -1,0 +1,77 @@
+#!/usr/bin/env python3
+"""Checks that each page can be read, going by where its ink falls. An argument sets how many pages."""
+from itertools import combinations
+
+from ink import Box, Ink, encloses, gap, grown, shapes, transformed
+from pages import SVG, check_each, classed, tagged, words
+
+MARGIN = 70
+
+
+def check_apart(named_boxes, place, obstacles=()):
+    for name, box in named_boxes:
+        assert encloses(place, box), f"{name!r} runs out of its place, at {box}"
+        assert all(gap(box, other) > 0 for other in obstacles), f"{name!r} is on something, at {box}"
+    for (name, box), (other_name, other) in combinations(named_boxes, 2):
+        assert gap(box, other) > 0, f"{name!r} runs into {other_name!r}, at {box}"
+
+
+def check_map(figure, ink):
+    layers, frame = figure[0]
+    figures = classed(layers, "thing") + classed(layers, "cricket")
+    [door] = [node for node in figures if words(node) == "screen door"]
+
+    # The ground and its tints come before the steps. Whatever else is drawn counts as the house.
+    above_ground = layers[list(layers).index(classed(layers, "steps")[0]):]
+    house = [ink.box(part) for node in above_ground if node not in figures
+             for part in (node if node.get("class") == "railings" else [node])]
+    in_the_open = [(words(node), ink.box(node)) for node in figures if node is not door]
+    check_apart(in_the_open, grown(shapes(frame)[0], -float(frame.get("stroke-width")) / 2), house)
+
+    # The door's label is meant to be on the wall, between the door and the roof.
+    [label] = shapes(tagged(door, "text")[0])
+    fittings = [ink.box(node) for node in above_ground if node.tag != SVG + "g"]
+    check_apart([(words(door), label)], ink.box(classed(layers, "wall")[0]), fittings)
+
+
+def placed(node, tag):
+    """Returns the words and the box of each such element, in the units of the node's parent."""
+    if node.tag == SVG + tag:
+        return [(node.text, box) for box in shapes(node)]
+    return [(name, transformed(node, box)) for child in node for name, box in placed(child, tag)]
+
+
+def boxes(node, *tags):
+    return [box for tag in tags for _, box in placed(node, tag)]
+
+
+def check_lettering(page):
+    figure, key, exercises, answers = (
+        classed(page, name)[0] for name in ["map", "key", "exercises", "answers"])
+    sheet = Box(MARGIN, 20, float(page.get("width")) - MARGIN, float(page.get("height")) - 20)
+    frame = boxes(figure, "rect")[-1]
+    key_frame, _title_bar, *key_marks = boxes(key, "rect", "path")
+    answer_frame = boxes(answers, "rect")[-1]
+
+    headings = [line for text in page.findall(SVG + "text") for line in placed(text, "text")]
+    check_apart(headings, sheet._replace(bottom=key_frame.top), [frame])
+    check_apart(placed(key, "text"), key_frame, key_marks)
+
+    beside_key = key_frame._replace(left=key_frame.right, right=sheet.right)
+    rules = boxes(exercises, "path")
+    check_apart(placed(exercises, "text"), beside_key, rules)
+    assert all(encloses(beside_key, rule) for rule in rules), "a blank runs out of its place"
+
+    below_key = sheet._replace(top=key_frame.bottom + 20)
+    lines = [(text.text, transformed(answers, shapes(text)[0])) for text in answers.findall(SVG + "text")]
+    check_apart([*lines, ("the answer map", answer_frame)], below_key)
+    check_apart([letter for letter in placed(answers, "text") if letter not in lines], answer_frame)
+
+
+def check_page(page):
+    check_map(classed(page, "map")[0], Ink(page))
+    check_lettering(page)
+
+
+if __name__ == "__main__":
+    check_each(check_page)
