@@ -51,7 +51,7 @@ pub fn front(house: House) -> Html {
     parts.push(ink.picture(if index == 0 { "mother" } else { "window" }, Point(x, 80)))
   }
 
-  parts.push(screen_door(house.door))
+  parts.push(ink.group("door", screen_door(house.door)))
   if house.wing is some(wing) { parts.push(gabled_wing(wing)) }
   Html.join(parts)
 }

@@ -62,6 +62,38 @@ pub fn Thing.footprint(self) -> Rect {
   ).grown(bleed)
 }
 
+// Some points on each drawing's outline, from its middle: toward its corners, and along its top.
+table tips(kind: Kind) -> List<(Int, Int)> {
+  :door        => [(-24, 41), (0, 41), (24, 41)]
+  :swing       => [(-44, -29), (-1, -17), (44, -29), (53, 28), (-53, 28)]
+  :skate       => [(-18, -17), (-1, -17), (16, -1), (16, 17), (-16, 17)]
+  :dog         => [(-38, -18), (16, -18), (39, -12), (27, 20), (-29, 20)]
+  :rake        => [(-64, 7), (-1, 4), (55, -14), (62, 15), (-64, 12)]
+  :hammock     => [(-69, -26), (0, 1), (69, -26), (69, 26), (-69, 26)]
+  :hydrangea   => [(-29, -15), (3, -30), (22, -23), (32, 25), (-34, 24)]
+  :hose        => [(-47, -9), (-4, -15), (65, -5), (65, -2), (-63, 12)]
+  :wheelbarrow => [(-45, -12), (-1, -21), (42, -21), (40, 19), (-23, 22)]
+  :birdbath    => [(-23, -11), (5, -26), (22, -22), (14, 27), (-14, 27)]
+  :gnome       => [(-1, -22), (1, -25), (3, -22), (14, 25), (-14, 25)]
+  :pool        => [(-40, -13), (0, -22), (40, -13), (40, 13), (-40, 13)]
+  :flamingo    => [(-12, -6), (11, -29), (17, -27), (8, 16), (-4, 29)]
+  :rocker      => [(-19, -26), (-14, -24), (16, -7), (24, 18), (-24, 18)]
+  :bottles     => [(-17, -15), (0, -15), (17, -15), (22, 16), (-22, 16)]
+}
+
+// Some points where the reader sees this thing, on its drawing and its label. A footprint won't do
+// for that, since its corners may be bare lawn.
+pub fn Thing.inked_points(self) -> List<Point> {
+  var offsets = tips(@kind)
+  if @kind != :door {
+    end = typeset.width(@kind.label, label_size) / 2
+    baseline = @kind.height / 2 + label_size - 2
+    offsets.extend([(-end, baseline), (0, baseline), (end, baseline)])
+  }
+
+  offsets.map(((dx, dy)) => Point(@at.x + dx, @at.y + dy))
+}
+
 // Returns the door and then the other things, or none if one of them found no room. Each kind
 // that's `needed` is among them.
 pub fn furnish(edit rng: Rng, house: House, needed: [Kind]) -> List<Thing>? {

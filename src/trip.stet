@@ -99,13 +99,17 @@ pub fn has_room_for_cricket(at: Point, house: House, things: [Thing]) -> Bool {
 }
 
 // A spill is on the same side of the railing as its thing, and every other landmark is at least
-// twice as far from it.
+// twice as far from it, whether the reader measures to its thing's footprint or to the ink.
 fn plainly_belongs(at: Point, thing: Thing, house: House, things: [Thing]) -> Bool {
   distance = thing.footprint().gap(at.rect())
+  nearest = thing.inked_points().map(point => point.distance(at)).min() else return false
+  to_ink = nearest + 1  // Distances are rounded down.
   rivals = things.filter(other => other.kind != thing.kind).map(other => other.footprint())
   distance <= splash
     and house.is_on_porch(at) == (thing.kind == :door or house.is_on_porch(thing.at))
-    and (rivals + [house.steps]).all(rival => rival.gap(at.rect()) >= 2 * distance + 10)
+    and (rivals + [house.steps]).all(
+      rival => rival.gap(at.rect()) >= max(2 * distance + 10, 2 * to_ink)
+    )
 }
 
 // Shuffles all but the first and last, until something happens between the two visits to one thing.

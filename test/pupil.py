@@ -6,6 +6,7 @@ import re
 import string
 
 import homework
+import ink
 from pages import check_each, classed, numbers, place_of, points, tagged, words
 
 
@@ -65,6 +66,22 @@ def check_patches(rings, crickets, places):
         if len(spills) == 1 and all(math.dist(point, spills[0]) > 24 for point in ring):
             shown.add(spills[0])
     assert shown == set(places), "a spill has no ring to itself that shows around its cricket"
+
+
+def find_owners(page, figure, places):
+    """Returns the object that's drawn nearest to each spill, which has to be nearest by far."""
+    measure = ink.Ink(page)
+    marks = {words(thing): measure.marks(thing) for thing in classed(figure, "thing")}
+    marks["screen door"] = [measure.box(classed(figure, "door")[0])]
+    marks["steps"] = [measure.box(classed(figure, "steps")[0])]
+    owners = []
+    for at in places:
+        spot = ink.Box(*at, *at)
+        (near, owner), (far, rival), *_ = sorted(
+            (min(ink.gap(spot, mark) for mark in marks[name]), name) for name in marks)
+        assert far >= 2 * near, f"the spill at {at} may be the {owner}'s or the {rival}'s"
+        owners.append(owner)
+    return owners
 
 
 def read_chart(key):
@@ -175,7 +192,7 @@ def check_same_map(figure, answers):
     def drawings(nodes):
         return {(use.get("href"), place_of(use)) for node in nodes for use in tagged(node, "use")}
 
-    for name in ["wall", "railings", "steps"]:
+    for name in ["wall", "door", "railings", "steps"]:
         assert boxes(classed(figure, name)) <= boxes([answers]), f"the answer map lacks its {name}"
     assert drawings([answers]) == drawings([figure]) - drawings(classed(figure, "cricket"))
 
@@ -198,6 +215,7 @@ def check_page(page):
 
     places = rank_patches(rings, crickets)
     route = [min(things, key=lambda name: gap(at, things[name])) for at in places]
+    assert find_owners(page, figure, places) == route
     chart = read_chart(key)
     ages = [chart[crickets[at]] for at in places]
     hour, minute = map(int, re.search(r"residence, (\d+):(\d+)", words(page)).groups())
