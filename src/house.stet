@@ -27,7 +27,12 @@ pub fn House.walls(self) -> List<Rect> {
 }
 
 // All that Father can't pass through.
-pub fn House.barriers(self) -> List<Rect> { @walls() + @railings }
+pub fn House.barriers(self) -> List<Rect> {
+  claim result.has(@body) and every railing in @railings { result.has(railing) }
+  claim if @wing is some(wing) { result.has(wing) }
+
+  @walls() + @railings
+}
 
 // The roofs overhang the walls.
 pub fn House.roof(self) -> Rect { Rect(@body.left - 10, -2, @body.right + 10, 34) }

@@ -42,6 +42,7 @@ pub fn invent(seed: u32) -> Puzzle {
     }
   }
 
+  claim route.takes_in(result.path, trip.places(result.stops))
   claim route.never_touches(result.path, result.house.barriers())
 
   var rng = random.new(seed)
@@ -71,6 +72,7 @@ fn Puzzle.is_fair(self) -> Bool {
 
 fn draft(edit rng: Rng, seed: u32, plot: Plot) -> Puzzle? {
   claim if result is some(puzzle) { puzzle.has_honest_crickets() }
+  claim if result is some(puzzle) { route.takes_in(puzzle.path, trip.places(puzzle.stops)) }
 
   family = household.choose(edit rng)
   weather = Weather { air_degrees: rng.between(52, 62), breeze: pick(edit rng, Breeze.all) }
@@ -78,7 +80,7 @@ fn draft(edit rng: Rng, seed: u32, plot: Plot) -> Puzzle? {
   objects = try things.furnish(edit rng, home, [plot.revisited, plot.ending])
   stops = try trip.plan(edit rng, plot, weather, home, objects)
   obstacles = home.barriers() + objects.map(thing => thing.footprint())
-  path = try route.through(stops.map(stop => stop.spill.at), obstacles, home.steps)
+  path = try route.through(trip.places(stops), obstacles, home.steps)
   spills = trip.spills(stops)
   rings = contours.trace(weather, spills)
   bystanders = crickets.seat_bystanders(edit rng, weather, spills, rings, home, objects)

@@ -17,6 +17,13 @@ pub spec fn never_touches(path: [Point], barriers: [Rect]) -> Bool {
   }
 }
 
+// The path starts at the first stop, takes in the others in order, and ends at the last.
+pub spec fn takes_in(path: [Point], stops: [Point]) -> Bool {
+  if stops.size <= 1 { return stops.size == 1 and path == stops }
+  path.last() == stops.last()
+    and any end in 1..path.size { takes_in(path[..end], stops[..stops.size - 1]) }
+}
+
 pub fn is_clear(path: [Point], barriers: [Rect]) -> Bool {
   claim if result { never_touches(path, barriers) }
 
@@ -28,8 +35,9 @@ pub fn is_clear(path: [Point], barriers: [Rect]) -> Bool {
 // Returns a path through the stops in order, or none if one of them can't be reached. It's only
 // on the steps when it has to be, since an exercise counts those times.
 pub fn through(stops: [Point], obstacles: [Rect], steps: Rect) -> List<Point>? {
+  claim if result is some(path) { takes_in(path, stops) }
+
   padded = obstacles.map(obstacle => obstacle.grown(elbow_room))
-  padded_and_steps = padded + [steps]
   places = stops + corners(obstacles)
 
   // A shortest way around boxes only ever turns at their corners.
@@ -45,16 +53,36 @@ pub fn through(stops: [Point], obstacles: [Rect], steps: Rect) -> List<Point>? {
   network = Network.undirected(places.size, sight_lines) else panic("each line joins two places")
   var path: List<Point> = [try stops.first()]
   for stop in 1..stops.size {
+    invariant takes_in(path, stops[..stop])
+
     way = try network.shortest_path(stop - 1, stop, lengths)
-    for i in 1..way.nodes.size {
-      from = places[way.nodes[i - 1]]
-      to = places[way.nodes[i]]
-      avoided = if steps.is_missed_by(from, to) { padded_and_steps[..] } else { padded[..] }
-      path.extend(lurch(from, to, avoided))
-    }
+    turns = way.nodes[1..way.nodes.size - 1].map(node => places[node])
+    spec so_far = path
+    path.extend(leg(stops[stop - 1], turns, stops[stop], padded, steps))
+    prove path[..so_far.size] == so_far
+    prove stops[..stop + 1][..stop] == stops[..stop]
+    prove takes_in(path[..so_far.size], stops[..stop + 1][..stop])
   }
 
   path
+}
+
+// Returns the points after `start`, by way of each turn, up to `end`.
+fn leg(start: Point, turns: [Point], end: Point, obstacles: [Rect], steps: Rect) -> List<Point> {
+  claim result.last() == end
+
+  and_steps = obstacles + [steps]
+  targets = turns + [end]
+  var points = List<Point>(), from = start
+  for done, to in targets {
+    invariant done == 0 or points.last() == targets[done - 1]
+
+    avoided = if steps.is_missed_by(from, to) { and_steps[..] } else { obstacles }
+    points.extend(lurch(from, to, avoided))
+    from = to
+  }
+
+  points
 }
 
 fn corners(obstacles: [Rect]) -> List<Point> {
@@ -72,6 +100,8 @@ fn corners(obstacles: [Rect]) -> List<Point> {
 // Returns the points after `from`, up to `to`. A man with a pot does not walk straight. He veers to
 // one side as far as there's room, which also keeps a return trip off the dots of the trip out.
 fn lurch(from: Point, to: Point, obstacles: [Rect]) -> List<Point> {
+  claim result.last() == to
+
   dx = to.x - from.x
   dy = to.y - from.y
   pieces = from.distance(to) / 20 + 1

@@ -36,6 +36,7 @@ pub fn choose_plot(edit rng: Rng) -> Plot {
 const splash = 34
 
 pub fn spills(stops: [Stop]) -> List<Spill> { stops.map(stop => stop.spill) }
+pub fn places(stops: [Stop]) -> List<Point> { stops.map(stop => stop.spill.at) }
 
 // The room that a cricket at this point takes up, with its number and its marks of mood.
 pub fn cricket_room(at: Point) -> Rect { Rect(at.x - 23, at.y - 26, at.x + 23, at.y + 10) }
