@@ -41,18 +41,58 @@ pub fn Rect.mirrored(self) -> Rect {
   Rect(map_area.right - @right, @top, map_area.right - @left, @bottom)
 }
 
+pub spec fn Point.squared_distance(self, other: Point) -> Int {
+  (other.x - @x) * (other.x - @x) + (other.y - @y) * (other.y - @y)
+}
+
+// Rounds down to a whole unit.
 pub fn Point.distance(self, other: Point) -> Int {
+  claim result >= 0 and result * result <= @squared_distance(other) < (result + 1) * (result + 1)
+
   ((other.x - @x).pow(2) + (other.y - @y).pow(2)).isqrt()
 }
 
 // The distance between the nearest points of two boxes, which is 0 if they touch.
 pub fn Rect.gap(self, other: Rect) -> Int {
+  claim every a: Point, b: Point {
+    if @has(a) and other.has(b) { result * result <= a.squared_distance(b) }
+  }
+
   across = max(max(other.left - @right, @left - other.right), 0)
   down = max(max(other.top - @bottom, @top - other.bottom), 0)
+  prove every a: Point, b: Point {
+    if @has(a) and other.has(b) { across * across + down * down <= a.squared_distance(b) }
+  } by {
+    squares_keep_order(across, b.x - a.x)
+    squares_keep_order(down, b.y - a.y)
+  }
+
   (across * across + down * down).isqrt()
 }
 
+proof fn squares_keep_order(small: Int, large: Int) {
+  claim if 0 <= small <= max(large, -large) { small * small <= large * large }
+}
+
 pub fn Point.rect(self) -> Rect { Rect(@x, @y, @x, @y) }
+
+// Every point of the box is more than twice as far from `at` as `near` is.
+pub spec fn Rect.is_twice_as_far(self, at: Point, near: Point) -> Bool {
+  every point: Point {
+    if @has(point) { point.squared_distance(at) > 4 * near.squared_distance(at) }
+  }
+}
+
+// Whether the box is that far, allowing for distances that are rounded down.
+pub fn Rect.is_well_beyond(self, at: Point, near: Point) -> Bool {
+  claim if result { @is_twice_as_far(at, near) }
+
+  gap = @gap(at.rect())
+  reach = near.distance(at) + 1
+  prove if gap >= 2 * reach { gap * gap >= 4 * (reach * reach) }
+  prove at.rect().has(at)
+  gap >= 2 * reach
+}
 
 pub fn Rect.random_point(self, edit rng: Rng) -> Point {
   Point(rng.between(@left, @right), rng.between(@top, @bottom))

@@ -33,8 +33,16 @@ spec fn Puzzle.has_honest_crickets(self) -> Bool {
     and every cricket in @crickets { cricket.rate == @weather.chirps_at(@spills(), cricket.at) }
 }
 
+spec fn Puzzle.has_plain_owners(self) -> Bool {
+  every stop in @stops {
+    trip.has_plain_owner(stop.spill.at, stop.kind, @house, @things)
+  }
+}
+
 // Drafts puzzles until one works out.
 pub fn invent(seed: u32) -> Puzzle {
+  claim 6 <= result.stops.size <= 8
+  claim result.has_plain_owners()
   claim result.has_honest_crickets()
   claim every later in 0..result.stops.size {
     every earlier in 0..later {
@@ -72,6 +80,7 @@ fn Puzzle.is_fair(self) -> Bool {
 
 fn draft(edit rng: Rng, seed: u32, plot: Plot) -> Puzzle? {
   claim if result is some(puzzle) { puzzle.has_honest_crickets() }
+  claim if result is some(puzzle) { 6 <= puzzle.stops.size <= 8 and puzzle.has_plain_owners() }
   claim if result is some(puzzle) { route.takes_in(puzzle.path, trip.places(puzzle.stops)) }
 
   family = household.choose(edit rng)

@@ -49,8 +49,15 @@ pub fn plan(
   house: House,
   things: [Thing],
 ) -> List<Stop>? {
+  claim if result is some(stops) { 6 <= stops.size <= 8 }
+  claim if result is some(stops) {
+    every stop in stops { has_plain_owner(stop.spill.at, stop.kind, house, things) }
+  }
+
   var sites = List<Site>()
   for kind in [:door, plot.revisited, plot.revisited, plot.ending] {
+    invariant every site in sites { has_plain_owner(site.at, site.kind, house, things) }
+
     sites.push(try find_site(edit rng, kind, weather, house, things, sites))
   }
 
@@ -61,6 +68,9 @@ pub fn plan(
   if rng.chance(0.6) { others.sort_by(kind => kind is not :skate | :dog) }
   count = rng.between(6, 8)
   for kind in others {
+    invariant sites.size <= count
+    invariant every site in sites { has_plain_owner(site.at, site.kind, house, things) }
+
     if sites.size == count { break }
     if find_site(edit rng, kind, weather, house, things, sites) is some(site) { sites.push(site) }
   }
@@ -79,6 +89,8 @@ fn find_site(
   things: [Thing],
   taken: [Site],
 ) -> Site? {
+  claim if result is some(site) { has_plain_owner(site.at, site.kind, house, things) }
+
   thing = try things.first_where(thing => thing.kind == kind)
   for _ in 0..120 {
     at = thing.footprint().grown(splash).random_point(edit rng)
@@ -99,24 +111,47 @@ pub fn has_room_for_cricket(at: Point, house: House, things: [Thing]) -> Bool {
     and not things.any(thing => thing.footprint().touches(room))
 }
 
+// The spill is more than twice as near to some ink of a thing of this kind as it is to any part of
+// another thing, or of the steps.
+pub spec fn has_plain_owner(at: Point, kind: Kind, house: House, things: [Thing]) -> Bool {
+  any thing in things {
+    thing.kind == kind and any ink in thing.inked_points() {
+      house.steps.is_twice_as_far(at, ink) and every other in things {
+        other.kind == kind or other.footprint().is_twice_as_far(at, ink)
+      }
+    }
+  }
+}
+
 // A spill is on the same side of the railing as its thing, and every other landmark is at least
 // twice as far from it, whether the reader measures to its thing's footprint or to the ink.
 fn plainly_belongs(at: Point, thing: Thing, house: House, things: [Thing]) -> Bool {
+  claim if result and things.has(thing) { has_plain_owner(at, thing.kind, house, things) }
+
   distance = thing.footprint().gap(at.rect())
-  nearest = thing.inked_points().map(point => point.distance(at)).min() else return false
-  to_ink = nearest + 1  // Distances are rounded down.
-  rivals = things.filter(other => other.kind != thing.kind).map(other => other.footprint())
+  inked = thing.inked_points()
+  ink = inked.min_by(point => point.distance(at)) else panic("every kind has tips")
   distance <= splash
     and house.is_on_porch(at) == (thing.kind == :door or house.is_on_porch(thing.at))
-    and (rivals + [house.steps]).all(
-      rival => rival.gap(at.rect()) >= max(2 * distance + 10, 2 * to_ink)
+    and is_no_rival(house.steps, at, distance, ink)
+    and things.all(
+      other => other.kind == thing.kind or is_no_rival(other.footprint(), at, distance, ink)
     )
+}
+
+// The spill is `distance` from its own thing's footprint, and `ink` is on that thing.
+fn is_no_rival(landmark: Rect, at: Point, distance: Int, ink: Point) -> Bool {
+  landmark.gap(at.rect()) >= 2 * distance + 10 and landmark.is_well_beyond(at, ink)
 }
 
 // Shuffles all but the first and last, until something happens between the two visits to one thing.
 fn put_in_order(edit rng: Rng, edit sites: [Site]) {
+  claim every site in sites { (old sites).has(site) }
+
   last = sites.size - 1
   loop {
+    invariant every site in sites { (old sites).has(site) }
+
     rng.shuffle(edit sites[1..last])
     if every i in 0..last { sites[i].kind != sites[i + 1].kind } { return }
   }
@@ -124,6 +159,9 @@ fn put_in_order(edit rng: Rng, edit sites: [Site]) {
 
 // Works back from the latest spill, which is one minute old.
 fn put_on_the_clock(edit rng: Rng, sites: [Site]) -> List<Stop> {
+  claim result.size == sites.size
+  claim every stop in result { sites.has(Site { kind: stop.kind, at: stop.spill.at }) }
+
   var stops = List<Stop>(), age = 1
   var spare_minutes = max_age - age - min_minutes_apart * (sites.size - 1)
   for site in reverse sites {
