@@ -97,32 +97,84 @@ pub fn on_map(fine: Point) -> Point {
   Point((fine.x + fineness / 2).floor_div(fineness), (fine.y + fineness / 2).floor_div(fineness))
 }
 
-// Counts how often the ring crosses a ray that runs east from the point.
-fn Ring.surrounds(self, point: Point) -> Bool {
+// The side from a to b, in a ring's units, crosses the ray that runs east from a point of the map.
+spec fn crosses_east_of(a: Point, b: Point, point: Point) -> Bool {
+  (upper, lower) = if a.y < b.y { (a, b) } else { (b, a) }
   x = point.x * fineness
   y = point.y * fineness
+  upper.y <= y < lower.y
+    and upper.x * (lower.y - y) + lower.x * (y - upper.y) > x * (lower.y - upper.y)
+}
+
+// How many of the ring's first few sides cross that ray.
+spec fn Ring.crossings(self, point: Point, sides: Int) -> Int {
+  if not 0 < sides <= @points.size { return 0 }
+  next = if sides == @points.size { 0 } else { sides }
+  @crossings(point, sides - 1)
+    + if crosses_east_of(@points[sides - 1], @points[next], point) { 1 } else { 0 }
+}
+
+spec fn Ring.has_inside(self, point: Point) -> Bool { @crossings(point, @points.size) % 2 == 1 }
+
+// The ring goes around this spill and no other, and its points are all 25 units or more from it.
+spec fn Ring.singles_out(self, spill: Spill, spills: [Spill]) -> Bool {
+  (every other in spills { @has_inside(other.at) == (other == spill) }) and every point in @points {
+    across = point.x - spill.at.x * fineness
+    down = point.y - spill.at.y * fineness
+    across * across + down * down >= (25 * fineness) * (25 * fineness)
+  }
+}
+
+// Each spill has a ring to itself, and there's no false patch: a ring with no spill in it.
+pub spec fn tell_patches_apart(rings: [Ring], spills: [Spill]) -> Bool {
+  (every spill in spills {
+    any ring in rings { ring.singles_out(spill, spills) }
+  })
+    and every ring in rings {
+      any spill in spills { ring.has_inside(spill.at) }
+    }
+}
+
+// Counts how often the ring crosses a ray that runs east from the point.
+fn Ring.surrounds(self, point: Point) -> Bool {
+  claim result == @has_inside(point)
+
   var is_inside = false
   for i, a in @points {
-    b = @points[(i + 1) % @points.size]
-    if (a.y > y) != (b.y > y) and a.x + (b.x - a.x) * (y - a.y) / (b.y - a.y) > x {
-      is_inside = not is_inside
-    }
+    invariant is_inside == (@crossings(point, i) % 2 == 1) and @crossings(point, i) >= 0
+
+    b = @points.get(i + 1) else @points[0]
+    if passes_east(a, b, point) { is_inside = not is_inside }
   }
 
   is_inside
 }
 
-// Every spill has a ring to itself that's too wide to hide under its cricket, and no ring is
-// empty, where it could be taken for one more patch.
-pub fn show_each_spill(rings: [Ring], spills: [Spill]) -> Bool {
-  var shown = Set<Point>()
-  for ring in rings {
-    inside = spills.filter(spill => ring.surrounds(spill.at))
-    if inside.is_empty() { return false }
-    if inside.size == 1 and ring.points.all(point => on_map(point).distance(inside[0].at) >= 25) {
-      shown.add(inside[0].at)
-    }
-  }
+fn passes_east(a: Point, b: Point, point: Point) -> Bool {
+  claim result == crosses_east_of(a, b, point)
 
-  spills.all(spill => shown.has(spill.at))
+  x = point.x * fineness
+  y = point.y * fineness
+  if (a.y > y) == (b.y > y) { return false }
+  turn = (b.x - a.x) * (y - a.y) - (b.y - a.y) * (x - a.x)
+  if b.y > a.y { turn > 0 } else { turn < 0 }
+}
+
+// The ring is around this spill alone, and too wide to hide under its cricket.
+fn Ring.shows(self, spill: Spill, spills: [Spill]) -> Bool {
+  claim if result { @singles_out(spill, spills) }
+
+  middle = Point(spill.at.x * fineness, spill.at.y * fineness)
+  @surrounds(spill.at)
+    and spills.all(other => other == spill or not @surrounds(other.at))
+    and @points.all(point => middle.distance(point) >= 25 * fineness)
+}
+
+// Every spill has a ring to itself, and no ring is empty, where it could be taken for one more
+// patch.
+pub fn show_each_spill(rings: [Ring], spills: [Spill]) -> Bool {
+  claim if result { tell_patches_apart(rings, spills) }
+
+  rings.all(ring => spills.any(spill => ring.surrounds(spill.at)))
+    and spills.all(spill => rings.any(ring => ring.shows(spill, spills)))
 }

@@ -30,6 +30,12 @@ test "a ring around no spill is refused" {
   expect not show_each_spill(trace(evening, spills), spills[..1])
 }
 
+test "a ring that its cricket would hide doesn't show a spill" {
+  radius = each(249, 250)
+  points = [Point(radius, 0), Point(0, radius), Point(-radius, 0), Point(0, -radius)]
+  expect show_each_spill([Ring { rate: 65, points }], [fresh(0, 0)]) == (radius == 250)
+}
+
 // The pupil found rings that ran through the middle of such a spill, and not around it.
 test "every ring goes around a peak that lies between samples and barely passes a rate" {
   weather = Weather { air_degrees: 54, breeze: each(cooling.Breeze.all) }

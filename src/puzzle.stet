@@ -42,6 +42,7 @@ spec fn Puzzle.has_plain_owners(self) -> Bool {
 // Drafts puzzles until one works out.
 pub fn invent(seed: u32) -> Puzzle {
   claim 6 <= result.stops.size <= 8
+  claim contours.tell_patches_apart(result.rings, result.spills())
   claim result.has_plain_owners()
   claim result.has_honest_crickets()
   claim every later in 0..result.stops.size {

@@ -47,6 +47,19 @@ test "a short cut through the railing isn't fair" {
   expect not puzzle.is_fair()
 }
 
+test "a false patch, a spill with no ring, or a tie isn't fair" {
+  puzzle = invent(1)
+  expect puzzle.is_fair()
+
+  on_the_roof = Ring { rate: 99, points: [Point(4000, 0), Point(4100, 0), Point(4050, 100)] }
+  expect not Puzzle { ..puzzle, rings: puzzle.rings + [on_the_roof] }.is_fair()
+  expect not Puzzle { ..puzzle, rings: puzzle.rings.last_items(1) }.is_fair()
+
+  var tied = copy puzzle
+  tied.stops[0].spill.age = tied.stops[1].spill.age
+  expect not tied.is_fair()
+}
+
 test "no cricket hides another or a thing, and each bystander labels a line or the night" (
   seed: u32,
 ) {
