@@ -41,6 +41,7 @@ spec fn Puzzle.has_plain_owners(self) -> Bool {
 
 // Drafts puzzles until one works out.
 pub fn invent(seed: u32) -> Puzzle {
+  claim things.has_the_usual_suspects(result.things)
   claim 6 <= result.stops.size <= 8
   claim contours.tell_patches_apart(result.rings, result.spills())
   claim result.has_plain_owners()
@@ -81,6 +82,7 @@ fn Puzzle.is_fair(self) -> Bool {
 
 fn draft(edit rng: Rng, seed: u32, plot: Plot) -> Puzzle? {
   claim if result is some(puzzle) { puzzle.has_honest_crickets() }
+  claim if result is some(puzzle) { things.has_the_usual_suspects(puzzle.things) }
   claim if result is some(puzzle) { 6 <= puzzle.stops.size <= 8 and puzzle.has_plain_owners() }
   claim if result is some(puzzle) { route.takes_in(puzzle.path, trip.places(puzzle.stops)) }
 

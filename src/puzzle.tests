@@ -2,11 +2,16 @@ test "Father starts at the door, visits one thing twice, and ends somewhere that
   seed: u32,
 ) {
   set_time_limit(120s)
-  stops = invent(seed).stops
+  puzzle = invent(seed)
+  stops = puzzle.stops
   kinds = stops.map(stop => stop.kind)
   expect 6 <= stops.size <= 8
+  expect stops.count(stop => puzzle.house.is_on_porch(stop.spill.at)) >= 3
   expect kinds[0] == :door and trip.final_resting_places.has(kinds[kinds.size - 1])
   expect Set.of(kinds).size == stops.size - 1
+  expect kinds.all(
+    kind => kind is :rake | :hammock | :hose or kinds.count(other => other == kind) == 1
+  )
   expect every i in 1..kinds.size { kinds[i - 1] != kinds[i] }
 }
 

@@ -94,17 +94,36 @@ pub fn Thing.inked_points(self) -> List<Point> {
   offsets.map(((dx, dy)) => Point(@at.x + dx, @at.y + dy))
 }
 
+spec fn includes(things: [Thing], kind: Kind) -> Bool {
+  any thing in things { thing.kind == kind }
+}
+
+// All that SPEC.md names.
+pub spec fn has_the_usual_suspects(things: [Thing]) -> Bool {
+  every kind: Kind {
+    if kind is :door | :swing | :skate | :dog | :rake | :hammock | :hydrangea {
+      includes(things, kind)
+    }
+  }
+}
+
 // Returns the door and then the other things, or none if one of them found no room. Each kind
 // that's `needed` is among them.
 pub fn furnish(edit rng: Rng, house: House, needed: [Kind]) -> List<Thing>? {
   require needed.size <= 2
+  claim if result is some(all) { has_the_usual_suspects(all) }
 
   var things: List<Thing> = [Thing { kind: :door, at: house.door.center() }]
   var extras = copy on_some_maps
   rng.shuffle(edit extras)
   extras.sort_by(kind => not needed.has(kind))
   extras.truncate(rng.between(2, 3))
-  for kind in on_every_map + extras { things.push(try place(edit rng, kind, house, things)) }
+  kinds = on_every_map + extras
+  for done, kind in kinds {
+    invariant includes(things, :door) and every k in 0..done { includes(things, kinds[k]) }
+
+    things.push(try place(edit rng, kind, house, things))
+  }
 
   things
 }
@@ -112,6 +131,8 @@ pub fn furnish(edit rng: Rng, house: House, needed: [Kind]) -> List<Thing>? {
 // Takes the roomiest of the first few places that fit, which spreads things out without lining
 // them up.
 fn place(edit rng: Rng, kind: Kind, house: House, others: [Thing]) -> Thing? {
+  claim if result is some(placed) { placed.kind == kind }
+
   var candidates = List<Thing>()
   for _ in 0..400 {
     thing = Thing { kind, at: map_area.random_point(edit rng) }

@@ -22,6 +22,24 @@ def surrounds(ring, point):
                for (a, b), (c, d) in sides) % 2 == 1
 
 
+def read_things(figure):
+    """Returns each object's footprint, by its label."""
+    things = {}
+    for thing in classed(figure, "thing"):
+        label, footprint = words(thing), tagged(thing, "rect")[0]
+        assert label not in things, f"there's more than one {label}"
+        if label == "screen door":
+            door = tagged(classed(figure, "door")[0], "rect")[0]
+            assert ink.encloses(*ink.shapes(footprint), *ink.shapes(door))
+        else:
+            drawing = "rocker" if label == "rocking chair" else label.split()[-1]
+            assert [use.get("href") for use in tagged(thing, "use")] == [f"#{drawing}"], label
+        things[label] = footprint
+    assert {"screen door", "swing", "roller skate", "dog", "rake", "hammock", "hydrangea"} <= set(things)
+    assert "steps" in words(figure)
+    return things
+
+
 def read_rings(figure, key):
     rates = [int(rate) for rate in words(classed(key, "tints")[0]).split()]
     bands = tagged(classed(figure, "isochirps")[0], "path")
@@ -207,9 +225,7 @@ def check_page(page):
     """Returns the kinds of exercise that the page has."""
     figure, key, exercises, answers = (
         classed(page, name)[0] for name in ["map", "key", "exercises", "answers"])
-    things = {words(thing): tagged(thing, "rect")[0] for thing in classed(figure, "thing")}
-    assert {"screen door", "swing", "roller skate", "dog", "rake", "hammock", "hydrangea"} <= set(things)
-    assert "steps" in words(figure)
+    things = read_things(figure)
     crickets = {place_of(cricket): int(words(cricket)) for cricket in classed(figure, "cricket")}
     rings = read_rings(figure, key)
 
