@@ -108,6 +108,21 @@ pub fn Weather.chirps_at(self, spills: [Spill], point: Point) -> Int {
 // The rate of a cricket that sits in a spill of this age, and is warmed by no other.
 pub fn Weather.chirps_after(self, age: Age) -> Int { @chirps(warmth_by_age[age]) }
 
+// The laws in the key's own numbers, for the middle of a spill. The claims about crickets call
+// this model, so they would still hold if it were wrong.
+pub proof fn follows_the_key(weather: Weather, age: Age) {
+  claim warmth_by_age[0] == 40 * degree
+
+  // Newton: it loses a tenth each minute, to within a millionth of a degree.
+  claim if age > 0 {
+    0 <= 9 * warmth_by_age[age - 1] - 10 * warmth_by_age[age] < 10
+  }
+
+  // Dolbear: 4 chirps for each degree above 40, to within half a chirp.
+  spec exact = 4 * ((weather.air_degrees - 40) * degree + warmth_by_age[age])
+  claim -degree <= 2 * (weather.chirps_after(age) * degree - exact) <= degree
+}
+
 // An older spill is always drowsier, and even the oldest stands out from the night.
 pub proof fn older_is_drowsier(weather: Weather, older: Age, newer: Age) {
   require older > newer
