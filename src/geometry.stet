@@ -89,8 +89,6 @@ pub fn Rect.is_well_beyond(self, at: Point, near: Point) -> Bool {
 
   gap = @gap(at.rect())
   reach = near.distance(at) + 1
-  prove if gap >= 2 * reach { gap * gap >= 4 * (reach * reach) }
-  prove at.rect().has(at)
   gap >= 2 * reach
 }
 

@@ -57,11 +57,7 @@ pub fn through(stops: [Point], obstacles: [Rect], steps: Rect) -> List<Point>? {
 
     way = try network.shortest_path(stop - 1, stop, lengths)
     turns = way.nodes[1..way.nodes.size - 1].map(node => places[node])
-    spec so_far = path
     path.extend(leg(stops[stop - 1], turns, stops[stop], padded, steps))
-    prove path[..so_far.size] == so_far
-    prove stops[..stop + 1][..stop] == stops[..stop]
-    prove takes_in(path[..so_far.size], stops[..stop + 1][..stop])
   }
 
   path

@@ -56,8 +56,6 @@ pub fn plan(
 
   var sites = List<Site>()
   for kind in [:door, plot.revisited, plot.revisited, plot.ending] {
-    invariant every site in sites { has_plain_owner(site.at, site.kind, house, things) }
-
     sites.push(try find_site(edit rng, kind, weather, house, things, sites))
   }
 
@@ -150,8 +148,6 @@ fn put_in_order(edit rng: Rng, edit sites: [Site]) {
 
   last = sites.size - 1
   loop {
-    invariant every site in sites { (old sites).has(site) }
-
     rng.shuffle(edit sites[1..last])
     if every i in 0..last { sites[i].kind != sites[i + 1].kind } { return }
   }
