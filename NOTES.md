@@ -14,7 +14,8 @@
 3. Every cricket's number, and every contour line, follows from the cooling model in the key.
 4. Father's route never passes through a wall or a railing.
 5. The answers at the foot of the page agree with the map.
-6. I can read the page: no cricket hides another or an object, and no text runs out of its place.
+6. I can read the page: no cricket hides another or an object, or is lost against the house, and no
+   text runs out of its place. A cricket includes its number and its "zz" or shrill marks.
 7. Every page has its steps, swing, roller skate and dog, and a new run gives a new house.
 
 ## Other rules
@@ -23,6 +24,9 @@
 - Father visits exactly one thing twice, with another in between. It's the rake, the hammock or the
   garden hose, since only those are long enough for a patch at each end.
 - He ends at the hydrangea, the hammock, the wading pool, the wheelbarrow or the swing.
+- A spill is more than twice as near to its own object as to any other, or to the steps. That's
+  measured to what's drawn, and a label counts as part of its object.
+- Exercise 1 has a lettered blank for each spill, and the answer map letters them in the same order.
 - At least one object on each map is innocent.
 - Walls and railings stop Father, but not warmth.
 - A ring so small that its cricket would cover it isn't drawn.

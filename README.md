@@ -19,27 +19,35 @@ Its warmth fades to nothing 9 feet downwind and 6 feet upwind, and overlapping p
 cricket chirps 4 times a minute for each degree above 40. All of it is in src/cooling.stet.
 
 ## How sure it is
-The program drafts puzzles until one passes its checks (src/puzzle.stet). These proofs are about
-that puzzle, before it's drawn.
+The program drafts puzzles until one passes its checks. The proofs are about the puzzle that
+`invent` returns (src/puzzle.stet), and stop before it's drawn. The numbers are the rules in NOTES.md.
 
 **Proved**
-- Each spill has a cricket in it, and every cricket's rate is the one that src/cooling.stet gives
-  for its place.
-- If spills are apart in place and time, the cricket in each one tells that spill's age, and chirps
-  at least 4 times a minute faster than the cricket in any earlier spill.
-- A route that passes the check for walls and railings touches none of them, even between its points.
+- (1) If spills are apart in place and time, the cricket in each one tells that spill's age, and
+  chirps at least 4 times a minute faster than the cricket in any earlier spill.
+- (3) Each spill has a cricket in it, and every cricket's rate is the one that src/cooling.stet gives
+  for its place. In the middle of a spill, that follows Newton's and Dolbear's laws as given above.
+  How warmth fades with distance, and adds up, is only tested.
+- (5) The route starts at the first spill, takes in the others in order, and ends at the last.
+- (7) Every puzzle has a screen door, swing, roller skate, dog, rake, hammock and hydrangea.
 
-**Checked on every run**
-- The spills are apart in place and time, and the route passes that check. It's proved that no
-  puzzle skips these two.
-- Each spill has a contour ring to itself, and no ring is empty.
-- Each spill is at least twice as near to its own object as to any other.
+**Checked on every run.** A site or a draft that fails is thrown away. It's proved that no puzzle
+skips these checks, and that passing them means this:
+- (1) There are six to eight spills, and their crickets rank in the order of events.
+- (2) Each spill has a contour ring to itself, whose points are all at least 15 inches from it. No
+  ring is without a spill.
+- (2) Each spill is more than twice as near to a point of its own object, or its label, as to the
+  steps or any other object's box. That those points and boxes fit the drawings is only tested.
+- (4) The route touches no wall or railing, even between its points.
 
-**Only tested**
-- The drawing. test/pupil.py reads nothing but the SVG, works the model out from the key's words,
-  solves the map, and compares every cricket and contour, the answers' order and times, and the
-  dotted route.
-- The other answers are right, the route takes in every spill, and the steps are the only way off
-  the porch.
-- Crickets and objects don't overlap, and the exercises and answers fit.
+**Only tested.** Two scripts read 151 pages, and see nothing but the SVG.
+- (1 to 5, 7) test/pupil.py works the model out from the key's words and scale bar, and compares the
+  crickets, contours and chart with it. It solves the map, and measures each spill to the drawings.
+  Then it checks the heavy numbers, the blanks, and the answer map with its letters and dots. It
+  works every exercise but the one for discussion, and compares the facts in each answer.
+- (6) test/proofreader.py works out where the ink falls. No cricket, with its number and marks,
+  meets another, an object, the house or the frame. No text leaves its place or runs into other
+  text. It estimates the height of letters and the width of heavy type, so a wider font, such as
+  Futura in the headings, isn't covered.
+- The steps are the only way off the porch, and a new run gives a new house.
 - A fair draft turns up. It usually takes under a tenth of a second.
