@@ -19,3 +19,10 @@ test "going past the foot of the steps, Father doesn't veer onto them" {
   path = through([above, below, above], [], steps) else panic("there's a way")
   expect is_clear(path, [steps])
 }
+
+test "on his way from one spill to the next, Father doesn't call at a later one" {
+  // This one is just where he would turn the end of the fence.
+  later = Point(290, 410)
+  path = through([near_side, far_side, later], [fence], steps) else panic("there's a way")
+  expect path.count(point => point == later) == 1
+}
