@@ -7,6 +7,7 @@ import ./geometry { Point, map_area }
 import ./house { House }
 import ./ink
 import ./puzzle { Puzzle }
+import ./route
 import ./things { Thing, label_size }
 import ./typeset { Style }
 
@@ -55,7 +56,7 @@ fn stop_markers(puzzle: Puzzle) -> List<Html> {
     at = stop.spill.at
     letter = typeset.line(stop_letter(index), Point(at.x, at.y + 10), style)
     markers.push("""
-      <g class="stop"><circle cx="{at.x}" cy="{at.y}" r="21" fill="{ink.mustard}" stroke="{ink.brown}" stroke-width="3"/>{letter}</g>
+      <g class="stop"><circle cx="{at.x}" cy="{at.y}" r="{route.marker_radius}" fill="{ink.mustard}" stroke="{ink.brown}" stroke-width="3"/>{letter}</g>
 
       """)
   }

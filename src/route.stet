@@ -6,6 +6,12 @@ import ./geometry { Point, Rect, map_area }
 const elbow_room = 5
 const corner_room = 13
 
+// On the answer map, a lettered disc marks each stop.
+pub const marker_radius = 21
+
+// The room that a stop's disc takes up, with its outline.
+pub fn marker_room(stop: Point) -> Rect { stop.rect().grown(marker_radius + 2) }
+
 // No part of the path, at its points or between them, touches a barrier.
 pub spec fn never_touches(path: [Point], barriers: [Rect]) -> Bool {
   every i in 1..path.size {
@@ -17,11 +23,23 @@ pub spec fn never_touches(path: [Point], barriers: [Rect]) -> Bool {
   }
 }
 
-// The path starts at the first stop, takes in the others in order, and ends at the last.
-pub spec fn takes_in(path: [Point], stops: [Point]) -> Bool {
-  if stops.size <= 1 { return stops.size == 1 and path == stops }
-  path.last() == stops.last()
-    and any end in 1..path.size { takes_in(path[..end], stops[..stops.size - 1]) }
+// The path starts at the first stop, takes in the others in order, and ends at the last. Between
+// one stop and the next, it calls at no other.
+pub spec fn takes_in(path: [Point], stops: [Point]) -> Bool { gets_to(path, stops, stops.size - 1) }
+
+// The same, for a path that has come as far as this stop.
+spec fn gets_to(path: [Point], stops: [Point], stop: Int) -> Bool {
+  if not 0 < stop < stops.size { return stop == 0 and stops.size > 0 and path == stops[..1] }
+  path.last() == stops[stop] and any end in 1..path.size {
+    gets_to(path[..end], stops, stop - 1) and passes_the_rest_by(path[end - 1..], stops, stop)
+  }
+}
+
+// The leg that leads to this stop touches no marker but those at its two ends.
+spec fn passes_the_rest_by(leg: [Point], stops: [Point], stop: Int) -> Bool {
+  every other in 0..stops.size {
+    other == stop - 1 or other == stop or never_touches(leg, [marker_room(stops[other])])
+  }
 }
 
 pub fn is_clear(path: [Point], barriers: [Rect]) -> Bool {
@@ -53,7 +71,7 @@ pub fn through(stops: [Point], obstacles: [Rect], steps: Rect) -> List<Point>? {
   network = Network.undirected(places.size, sight_lines) else panic("each line joins two places")
   var path: List<Point> = [try stops.first()]
   for stop in 1..stops.size {
-    invariant takes_in(path, stops[..stop])
+    invariant gets_to(path, stops, stop - 1)
 
     way = try network.shortest_path(stop - 1, stop, lengths)
     turns = way.nodes[1..way.nodes.size - 1].map(node => places[node])

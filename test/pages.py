@@ -1,4 +1,5 @@
 """Prints pages with the built program, and finds things in their SVG."""
+import math
 import os
 import re
 import subprocess
@@ -34,6 +35,14 @@ def place_of(drawing):
 def points(text):
     values = [float(value) for value in re.findall(r"-?[\d.]+", text)]
     return list(zip(values[::2], values[1::2]))
+
+
+def along(path):
+    """Yields points along a line of straight pieces, at most 3 units apart."""
+    for (a, b), (c, d) in zip(path, path[1:]):
+        pieces = int(math.dist((a, b), (c, d)) / 3) + 1
+        for piece in range(pieces + 1):
+            yield (a + (c - a) * piece / pieces, b + (d - b) * piece / pieces)
 
 
 def check_case(check, seed):

@@ -4,10 +4,11 @@ key says, and then turns the page over to check the answers. An argument sets ho
 import math
 import re
 import string
+from itertools import groupby
 
 import homework
 import ink
-from pages import check_each, classed, numbers, place_of, points, tagged, words
+from pages import along, check_each, classed, numbers, place_of, points, tagged, words
 
 
 def gap(point, rect):
@@ -178,26 +179,36 @@ def check_letters(exercises, answers, places):
         assert math.dist(numbers(tagged(stop, "text")[0], "x", "y"), place) < radius
 
 
+def follow_dots(answers):
+    """Returns the letter of each disc that the dots run into, in the order that they do."""
+    [dots] = classed(answers, "trajectory")
+    discs = [(words(stop), *numbers(tagged(stop, "circle")[0], "cx", "cy", "r", "stroke-width"))
+             for stop in classed(answers, "stop")]
+    pen = float(dots.get("stroke-width"))
+    met = [letter for point in along(points(dots.get("points"))) for letter, x, y, radius, edge in discs
+           if math.dist(point, (x, y)) <= radius + edge / 2 + pen / 2]
+    return "".join(letter for letter, _ in groupby(met))
+
+
 def check_trajectory(figure, answers, places):
     """Returns how many times the dotted line goes over the steps."""
     path = points(classed(answers, "trajectory")[0].get("points"))
     assert path[0] == places[0] and path[-1] == places[-1]
     remaining = iter(path)
     assert all(place in remaining for place in places), "the dots miss a spill"
+    letters = follow_dots(answers)
+    assert letters == string.ascii_lowercase[:len(places)], f"the dots spell {letters}"
 
     barriers = [rect for name in ["wall", "railings"] for group in classed(figure, name)
                 for rect in tagged(group, "rect")]
     assert len(barriers) >= 7
     steps = tagged(classed(figure, "steps")[0], "rect")[0]
     crossings, was_on_steps = 0, False
-    for (a, b), (c, d) in zip(path, path[1:]):
-        pieces = int(math.dist((a, b), (c, d)) / 3) + 1
-        for piece in range(pieces + 1):
-            point = (a + (c - a) * piece / pieces, b + (d - b) * piece / pieces)
-            assert all(gap(point, rect) > 3 for rect in barriers), f"Father is in a barrier at {point}"
-            is_on_steps = gap(point, steps) == 0
-            crossings += is_on_steps and not was_on_steps
-            was_on_steps = is_on_steps
+    for point in along(path):
+        assert all(gap(point, rect) > 3 for rect in barriers), f"Father is in a barrier at {point}"
+        is_on_steps = gap(point, steps) == 0
+        crossings += is_on_steps and not was_on_steps
+        was_on_steps = is_on_steps
     return crossings
 
 
