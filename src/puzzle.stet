@@ -25,6 +25,7 @@ pub data Puzzle {
 }
 
 pub fn Puzzle.spills(self) -> List<Spill> { trip.spills(@stops) }
+fn Puzzle.places(self) -> List<Point> { trip.places(@stops) }
 
 // Each spill has a cricket in it, and every cricket's rate is the model's for the place it sits.
 spec fn Puzzle.has_honest_crickets(self) -> Bool {
@@ -52,7 +53,7 @@ pub fn invent(seed: u32) -> Puzzle {
     }
   }
 
-  claim route.takes_in(result.path, trip.places(result.stops))
+  claim route.takes_in(result.path, result.places(), route.markers_at(result.places()))
   claim route.never_touches(result.path, result.house.barriers())
 
   var rng = random.new(seed)
@@ -84,7 +85,9 @@ fn draft(edit rng: Rng, seed: u32, plot: Plot) -> Puzzle? {
   claim if result is some(puzzle) { puzzle.has_honest_crickets() }
   claim if result is some(puzzle) { things.has_the_usual_suspects(puzzle.things) }
   claim if result is some(puzzle) { 6 <= puzzle.stops.size <= 8 and puzzle.has_plain_owners() }
-  claim if result is some(puzzle) { route.takes_in(puzzle.path, trip.places(puzzle.stops)) }
+  claim if result is some(puzzle) {
+    route.takes_in(puzzle.path, puzzle.places(), route.markers_at(puzzle.places()))
+  }
 
   family = household.choose(edit rng)
   weather = Weather { air_degrees: rng.between(52, 62), breeze: pick(edit rng, Breeze.all) }

@@ -11,6 +11,7 @@ pub const marker_radius = 21
 
 // The room that a stop's disc takes up, with its outline.
 pub fn marker_room(stop: Point) -> Rect { stop.rect().grown(marker_radius + 2) }
+pub fn markers_at(stops: [Point]) -> List<Rect> { stops.map(stop => marker_room(stop)) }
 
 // No part of the path, at its points or between them, touches a barrier.
 pub spec fn never_touches(path: [Point], barriers: [Rect]) -> Bool {
@@ -23,22 +24,21 @@ pub spec fn never_touches(path: [Point], barriers: [Rect]) -> Bool {
   }
 }
 
-// The path starts at the first stop, takes in the others in order, and ends at the last. Between
-// one stop and the next, it calls at no other.
-pub spec fn takes_in(path: [Point], stops: [Point]) -> Bool { gets_to(path, stops, stops.size - 1) }
-
-// The same, for a path that has come as far as this stop.
-spec fn gets_to(path: [Point], stops: [Point], stop: Int) -> Bool {
-  if not 0 < stop < stops.size { return stop == 0 and stops.size > 0 and path == stops[..1] }
-  path.last() == stops[stop] and any end in 1..path.size {
-    gets_to(path[..end], stops, stop - 1) and passes_the_rest_by(path[end - 1..], stops, stop)
-  }
+// The path starts at the first stop, takes in the others in order, and ends at the last. Each stop
+// has a marker, and no leg touches any but the two at its ends.
+pub spec fn takes_in(path: [Point], stops: [Point], markers: [Rect]) -> Bool {
+  markers.size == stops.size and gets_to(path, stops, markers, stops.size - 1)
 }
 
-// The leg that leads to this stop touches no marker but those at its two ends.
-spec fn passes_the_rest_by(leg: [Point], stops: [Point], stop: Int) -> Bool {
-  every other in 0..stops.size {
-    other == stop - 1 or other == stop or never_touches(leg, [marker_room(stops[other])])
+// The same, for a path that has come as far as this stop.
+spec fn gets_to(path: [Point], stops: [Point], markers: [Rect], stop: Int) -> Bool {
+  if not 0 < stop < stops.size <= markers.size {
+    return stop == 0 and path.size == 1 and path.first() == stops.first()
+  }
+
+  path.last() == stops[stop] and any end in 1..path.size {
+    gets_to(path[..end], stops, markers, stop - 1)
+      and never_touches(path[end - 1..], markers[..stop - 1] + markers[stop + 1..])
   }
 }
 
@@ -53,32 +53,51 @@ pub fn is_clear(path: [Point], barriers: [Rect]) -> Bool {
 // Returns a path through the stops in order, or none if one of them can't be reached. It's only
 // on the steps when it has to be, since an exercise counts those times.
 pub fn through(stops: [Point], obstacles: [Rect], steps: Rect) -> List<Point>? {
-  claim if result is some(path) { takes_in(path, stops) }
+  claim if result is some(path) { takes_in(path, stops, markers_at(stops)) }
 
-  padded = obstacles.map(obstacle => obstacle.grown(elbow_room))
-  places = stops + corners(obstacles)
+  markers = markers_at(stops)
+  var path: List<Point> = [try stops.first()]
+  for stop in 1..stops.size {
+    invariant gets_to(path, stops, markers, stop - 1)
 
-  // A shortest way around boxes only ever turns at their corners.
+    start = stops[stop - 1]
+    other_markers = markers[..stop - 1] + markers[stop + 1..]
+    in_the_way = obstacles + other_markers
+    padded = in_the_way.map(obstacle => obstacle.grown(elbow_room))
+
+    // The steps are no place to dodge a marker.
+    turning_places = corners(in_the_way).filter(corner => not steps.has(corner))
+    turns = try shortest_way(start, stops[stop], turning_places, padded)
+    points = leg(start, turns, stops[stop], padded, steps)
+    if not is_clear([start] + points, other_markers) { panic("a leg goes around the markers") }
+    prove (path + points)[..path.size] == path
+    prove (path + points)[path.size - 1..] == [start] + points
+    path.extend(points)
+  }
+
+  path
+}
+
+// Returns the places where the shortest way from `start` to `end` turns, or none if there's no way.
+fn shortest_way(
+  start: Point,
+  end: Point,
+  turning_places: [Point],
+  obstacles: [Rect],
+) -> List<Point>? {
+  places: List<Point> = [start, end] + turning_places
   var sight_lines = List<(Int, Int)>(), lengths = List<u32>()
   for to in 0..places.size {
     for from in 0..to {
-      if not is_clear([places[from], places[to]], padded) { continue }
+      if not is_clear([places[from], places[to]], obstacles) { continue }
       sight_lines.push((from, to))
       lengths.push(u32(places[from].distance(places[to]) + 1))
     }
   }
 
   network = Network.undirected(places.size, sight_lines) else panic("each line joins two places")
-  var path: List<Point> = [try stops.first()]
-  for stop in 1..stops.size {
-    invariant gets_to(path, stops, stop - 1)
-
-    way = try network.shortest_path(stop - 1, stop, lengths)
-    turns = way.nodes[1..way.nodes.size - 1].map(node => places[node])
-    path.extend(leg(stops[stop - 1], turns, stops[stop], padded, steps))
-  }
-
-  path
+  way = try network.shortest_path(0, 1, lengths)
+  way.nodes[1..way.nodes.size - 1].map(node => places[node])
 }
 
 // Returns the points after `start`, by way of each turn, up to `end`.
@@ -99,6 +118,7 @@ fn leg(start: Point, turns: [Point], end: Point, obstacles: [Rect], steps: Rect)
   points
 }
 
+// A shortest way around boxes only ever turns at their corners.
 fn corners(obstacles: [Rect]) -> List<Point> {
   var points = List<Point>()
   for obstacle in obstacles {

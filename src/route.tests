@@ -4,8 +4,9 @@ const near_side = Point { x: 200, y: 100 }
 const far_side = Point { x: 400, y: 100 }
 
 test "a route goes around the end of a fence, and comes back" {
-  path = through([near_side, far_side, near_side], [fence], steps) else panic("there's a way")
-  expect path.first() == near_side and path.has(far_side) and path.last() == near_side
+  back = Point(50, 100)
+  path = through([near_side, far_side, back], [fence], steps) else panic("there's a way")
+  expect path.first() == near_side and path.has(far_side) and path.last() == back
   expect path.any(point => point.y > fence.bottom)
   expect is_clear(path, [fence])
 }
@@ -16,7 +17,7 @@ expect through([near_side, far_side], [Rect { ..fence, bottom: map_area.bottom }
 test "going past the foot of the steps, Father doesn't veer onto them" {
   above = Point(656, 150)
   below = Point(656, 340)
-  path = through([above, below, above], [], steps) else panic("there's a way")
+  path = through(each([above, below], [below, above]), [], steps) else panic("there's a way")
   expect is_clear(path, [steps])
 }
 
@@ -25,4 +26,12 @@ test "on his way from one spill to the next, Father doesn't call at a later one"
   later = Point(290, 410)
   path = through([near_side, far_side, later], [fence], steps) else panic("there's a way")
   expect path.count(point => point == later) == 1
+}
+
+test "Father goes around a spill at the foot of the steps, and not up them" {
+  railings = [Rect(592, 192, 648, 200), Rect(592, 284, 648, 292), Rect(592, 0, 600, 680)]
+  hammock = Rect(706, 210, 850, 284)
+  stops = [Point(661, 100), Point(661, 384), Point(682, 242)]
+  path = through(stops, railings + [hammock], steps) else panic("there's a way")
+  expect is_clear(path, [steps])
 }
