@@ -87,3 +87,11 @@ test "no cricket hides another or a thing, and each bystander labels a line or t
     expect is_on_its_line or cricket.rate == puzzle.weather.night_chirps()
   }
 }
+
+test "a disc on the answer map isn't on a railing or the frame" {
+  puzzle = invent(each(9, 13))
+  for marker in route.markers_at(puzzle.places()) {
+    expect not puzzle.house.railings.any(railing => railing.touches(marker))
+    expect geometry.map_area.encloses(marker)
+  }
+}

@@ -35,3 +35,8 @@ test "Father goes around a spill at the foot of the steps, and not up them" {
   path = through(stops, railings + [hammock], steps) else panic("there's a way")
   expect is_clear(path, [steps])
 }
+
+test "Father doesn't veer into the frame of the map" {
+  path = through([Point(100, 648), Point(500, 648)], [], steps) else panic("there's a way")
+  expect path.all(point => point.y < map_area.bottom - 5)
+}
