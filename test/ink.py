@@ -105,6 +105,8 @@ def shapes(node):
         return [Box(value("x"), value("y"), value("x") + value("width"), value("y") + value("height"))]
     if tag == "path":
         outline = along_path(node.get("d"))
+    elif tag == "polyline":
+        outline = along_path("M" + node.get("points"))
     else:
         assert tag in ["circle", "ellipse"], f"an unknown shape, {tag}"
         middle = complex(value("cx"), value("cy"))

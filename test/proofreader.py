@@ -16,7 +16,7 @@ def check_apart(named_boxes, place, obstacles=()):
         assert gap(box, other) > 0, f"{name!r} runs into {other_name!r}, at {box}"
 
 
-def check_map(figure, ink):
+def check_maps(figure, answers, ink):
     layers, frame = figure[0]
     figures = classed(layers, "thing") + classed(layers, "cricket")
     [door] = [node for node in figures if words(node) == "screen door"]
@@ -26,7 +26,12 @@ def check_map(figure, ink):
     house = [ink.box(part) for node in above_ground if node not in figures
              for part in (node if node.get("class") == "railings" else [node])]
     in_the_open = [(words(node), ink.box(node)) for node in figures if node is not door]
-    check_apart(in_the_open, grown(shapes(frame)[0], -float(frame.get("stroke-width")) / 2), house)
+    in_frame = grown(shapes(frame)[0], -float(frame.get("stroke-width")) / 2)
+    check_apart(in_the_open, in_frame, house)
+
+    # The answer map has the same house and frame, in the same units.
+    check_apart([(words(stop), ink.box(stop)) for stop in classed(answers, "stop")], in_frame, house)
+    assert encloses(in_frame, ink.box(classed(answers, "trajectory")[0])), "the dots run into the frame"
 
     # The door's label is meant to be on the wall, between the door and the roof.
     [label] = shapes(tagged(door, "text")[0])
@@ -69,7 +74,7 @@ def check_lettering(page):
 
 
 def check_page(page):
-    check_map(classed(page, "map")[0], Ink(page))
+    check_maps(classed(page, "map")[0], classed(page, "answers")[0], Ink(page))
     check_lettering(page)
 
 
