@@ -6,6 +6,9 @@ import ./geometry { Point, Rect, map_area }
 const elbow_room = 5
 const corner_room = 13
 
+// His dots stay clear of the map's frame.
+const in_bounds: Rect = map_area.grown(-6)
+
 // On the answer map, a lettered disc marks each stop.
 pub const marker_radius = 21
 
@@ -128,7 +131,7 @@ fn corners(obstacles: [Rect]) -> List<Point> {
     }
   }
 
-  points.filter(point => map_area.has(point))
+  points.filter(point => in_bounds.has(point))
 }
 
 // Returns the points after `from`, up to `to`. A man with a pot does not walk straight. He veers to
@@ -149,7 +152,7 @@ fn lurch(from: Point, to: Point, obstacles: [Rect]) -> List<Point> {
       )
     })
 
-    if is_clear(curve, obstacles) and curve.all(point => map_area.has(point)) { return curve[1..] }
+    if is_clear(curve, obstacles) and curve.all(point => in_bounds.has(point)) { return curve[1..] }
   }
 
   [to]

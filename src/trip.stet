@@ -4,6 +4,7 @@ import ./cooling { Spill, Weather, max_age, min_minutes_apart }
 import ./geometry { Point, Rect, map_area }
 import ./house { House }
 import ./household { pick }
+import ./route
 import ./things { Kind, Thing }
 
 // One spill, and the thing that caused it.
@@ -94,6 +95,7 @@ fn find_site(
     at = thing.footprint().grown(splash).random_point(edit rng)
     if taken.all(site => weather.are_apart(site.at, at))
         and has_room_for_cricket(at, house, things)
+        and has_room_for_marker(at, house)
         and plainly_belongs(at, thing, house, things) {
       return Site { kind, at }
     }
@@ -107,6 +109,12 @@ pub fn has_room_for_cricket(at: Point, house: House, things: [Thing]) -> Bool {
   map_area.encloses(room.grown(8))
     and not house.drawn_parts().any(part => part.touches(room))
     and not things.any(thing => thing.footprint().touches(room))
+}
+
+// On the answer map, a disc that lay on a railing would look like a way through it.
+fn has_room_for_marker(at: Point, house: House) -> Bool {
+  room = route.marker_room(at)
+  map_area.encloses(room.grown(2)) and not house.drawn_parts().any(part => part.touches(room))
 }
 
 // The spill is more than twice as near to some ink of a thing of this kind as it is to any part of
