@@ -14,3 +14,10 @@ test "wrapping keeps every word in order, and fills no line past the measure" (w
   expect lines.join(" ") == text
   expect lines.all(each_line => 0 < width(each_line, 16) <= 120)
 }
+
+test "heavy type keeps its width on a machine that lacks its font" {
+  title = line("Figure 9. The Porch.", Point(0, 0), Style { face: :heading, size: 17 })
+  expect title.xml().contains("textLength=\"164\"")
+  rate = line("104", Point(0, 0), Style { face: :bold, size: 20 })
+  expect rate.xml().contains("textLength=\"30\"")
+}
