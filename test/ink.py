@@ -77,17 +77,10 @@ def along_path(text):
             control, at = ahead[-2:][0], ahead[-1]
 
 
-def heavy_width(letter):
-    """In ems. Heavy type has no textLength, so this goes by Helvetica Bold, which is the wider face."""
-    for letters, width in [(" .,·Iijl", 0.28), ("frt", 0.39), ("0123456789aceks", 0.56), ("MWmw", 0.94)]:
-        if letter in letters:
-            return width
-    return 0.78 if letter.isupper() else 0.62
-
-
 def lettering(text):
-    x, y, size = (float(text.get(name)) for name in ["x", "y", "font-size"])
-    width = float(text.get("textLength") or size * sum(map(heavy_width, text.text)))
+    is_held = "textLength" in text.attrib and text.get("lengthAdjust") == "spacingAndGlyphs"
+    assert is_held, f"the width of {text.text!r} depends on the reader's fonts"
+    x, y, size, width = (float(text.get(name)) for name in ["x", "y", "font-size", "textLength"])
     left = x - width * {"start": 0, "middle": 0.5, "end": 1}[text.get("text-anchor")]
     descent = 0.22 if re.search(r"[fgjpqyQ,;()]", text.text) else 0.02
     return Box(left, y - 0.73 * size, left + width, y + descent * size)
