@@ -55,7 +55,7 @@ fn heading(puzzle: Puzzle) -> Html {
   Html.join([
     ink.fill(Rect(0, 30, sheet.right, 62), ink.avocado),
     ink.fill(Rect(0, 62, sheet.right, 68), ink.mustard),
-    typeset.line("UNIT FOUR  ·  HEAT IN THE HOME", Point(margin, 52), banner),
+    typeset.line("UNIT FOUR · HEAT IN THE HOME", Point(margin, 52), banner),
     typeset.line("SCIENCE ALL AROUND US", Point(right, 52), Style { ..banner, anchor: :end }),
     typeset.line("What the Crickets Know", Point(margin, 116), Style { face: :heading, size: 36 }),
     introduction.content,

@@ -17,8 +17,9 @@ pub type Anchor = start | middle | end
 
 pub data Style { face: Face = :roman, size: Int, color: Str = ink.brown, anchor: Anchor = :start }
 
-// The widths of Times from space to tilde, in thousandths of the type's size.
-const widths: List<Int> = [
+// The widths of Times from space to tilde, in thousandths of the type's size. Bold is only used for
+// numbers, which are just as wide in it.
+const serif_widths: List<Int> = [
   250, 333, 408, 500, 500, 833, 778, 180, 333, 333, 500, 564, 250, 333, 250, 278,
   500, 500, 500, 500, 500, 500, 500, 500, 500, 500, 278, 278, 564, 564, 564, 444,
   921, 722, 667, 667, 722, 611, 556, 722, 722, 333, 389, 722, 611, 889, 722, 722,
@@ -27,10 +28,21 @@ const widths: List<Int> = [
   500, 500, 333, 389, 278, 500, 500, 722, 500, 500, 444, 480, 200, 480, 541,
 ]
 
-// Outside ASCII the book uses only curly quotes and the degree sign, which are all about this wide.
+// The same for Helvetica Bold.
+const heading_widths: List<Int> = [
+  278, 333, 474, 556, 556, 889, 722, 238, 333, 333, 389, 584, 278, 333, 278, 278,
+  556, 556, 556, 556, 556, 556, 556, 556, 556, 556, 333, 333, 584, 584, 584, 611,
+  975, 722, 722, 722, 722, 667, 611, 778, 722, 278, 556, 722, 611, 833, 722, 778,
+  667, 778, 722, 667, 611, 722, 667, 944, 667, 667, 611, 333, 278, 333, 584, 556,
+  333, 556, 611, 556, 611, 556, 333, 611, 611, 278, 278, 556, 278, 889, 611, 611,
+  611, 611, 389, 556, 333, 611, 556, 778, 556, 556, 500, 389, 280, 389, 584,
+]
+
+// Outside ASCII the book uses only curly quotes, a dot and the degree sign, all about this wide.
 const other_width = 400
 
-pub fn width(text: Str, size: Int) -> Int {
+pub fn width(text: Str, size: Int, face: Face = :roman) -> Int {
+  widths = if face == :heading { heading_widths[..] } else { serif_widths[..] }
   var total = 0
   for letter in text.chars { total += widths.get(Int(letter) - 32) else other_width }
   (total * size).ceil_div(1000)
@@ -54,9 +66,9 @@ pub fn wrap(text: Str, size: Int, measure: Int) -> List<Text> {
 }
 
 pub fn line(text: Str, at: Point, style: Style) -> Html {
-  // Holding body text to its measured width keeps it in its column on a machine without Times.
-  length: Int? = if style.face is :roman | :italic { width(text, style.size) } else { none }
+  // Holding text to its measured width keeps it in its place, whatever fonts the reader has.
   face = style.face
+  length = width(text, style.size, face)
   """
     <text x="{at.x}" y="{at.y}" font-family="{face.family}" font-weight="{face.weight}" font-style="{face.slant}" font-size="{style.size}" fill="{style.color}" text-anchor="{style.anchor.name}" textLength="{length}" lengthAdjust="spacingAndGlyphs">{text}</text>
 

@@ -8,7 +8,7 @@ from itertools import groupby
 
 import homework
 import ink
-from pages import along, check_each, classed, numbers, place_of, points, tagged, words
+from pages import SVG, along, check_each, classed, numbers, place_of, points, tagged, words
 
 
 def gap(point, rect):
@@ -261,7 +261,7 @@ def check_page(page):
     height = float(page.get("height"))
     turned_at = points(answers.get("transform"))[0][1]
     assert turned_at < height
-    lowest = max(float(text.get("y")) for text in tagged(answers, "text") if text.get("textLength"))
+    lowest = max(float(text.get("y")) for text in answers.findall(SVG + "text"))
     key_bottom = points(key[0].get("transform"))[0][1] + float(tagged(key, "rect")[0].get("height"))
     assert turned_at - lowest > key_bottom + 20, "the answers run into the key"
 
