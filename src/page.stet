@@ -16,6 +16,9 @@ const lesson_top = 940
 const answers_area = Rect { left: margin, top: 1436, right: sheet.right - margin, bottom: 1704 }
 const solution_percent = 37
 
+// At its own size the page is 18 inches tall, and a browser would print it in pieces.
+const fit_to_paper: Html = `<style>@media print { :root { width: 100vw; height: 100vh } }</style>`
+
 pub fn render(puzzle: Puzzle) -> Text {
   exercises = lesson.exercises(puzzle)
   parts = [
@@ -31,6 +34,7 @@ pub fn render(puzzle: Puzzle) -> Text {
   document: Html = """
     <svg xmlns="http://www.w3.org/2000/svg" viewBox="0 0 {sheet.right} {sheet.bottom}" width="{sheet.right}" height="{sheet.bottom}" stroke-linejoin="round" stroke-linecap="round">
     <title>Figure 9. The Porch (case {puzzle.seed})</title>
+    {fit_to_paper}
     <defs>
     <clipPath id="frame">{ink.fill(map_area, "none")}</clipPath>
     {art}</defs>
