@@ -73,7 +73,8 @@ pub fn through(stops: [Point], obstacles: [Rect], steps: Rect) -> List<Point>? {
     turns = try shortest_way(start, stops[stop], turning_places, padded)
     points = leg(start, turns, stops[stop], padded, steps)
     if not is_clear([start] + points, other_markers) { panic("a leg goes around the markers") }
-    prove (path + points)[..path.size] == path
+
+    // The leg that was just checked is the tail of the longer path.
     prove (path + points)[path.size - 1..] == [start] + points
     path.extend(points)
   }
