@@ -1,30 +1,42 @@
 # Notes
 
 ## Open questions about the spec
-- "The map alone must settle the order of events." Does that cover the way he walked between two
-  spills? We took it to mean the order, and gave each porch one flight of steps, so that the way
-  follows too, give or take which side of an object he passed.
-- The spec's route runs "from screen door to rake to hammock to hydrangea". We took that as an
-  example. All four are on every map, but only the screen door is on every route. About one
-  route in six has all four.
-- Is a "warm patch" allowed to share its outer lines? On nearly every page two or more spills lie in
-  one pale area, and are told apart by their inner rings and heavy numbers. Keeping them wholly
-  apart would take fewer spills, or a shorter reach of warmth.
+- "Whether or not I round a subtracted share." Which way? We allow for either: the minute comes out
+  the same if the share is rounded up, rounded down or left as a fraction.
+- Should one case number show the same porch at every grade? We took it that it shouldn't, since
+  the grade 4 page would then print the rates that the others ask for.
 
 ## Rules that must always hold
-1. If I rank the warm patches from the slowest cricket to the fastest, I get the order in which
-   Father spilled the soup. There are no ties.
-2. I can tell the patches apart, and tell which object each belongs to. No patch is a false one.
-3. Every cricket's number, and every contour line, follows from the cooling model in the key.
+1. If I rank the spills by the rate in the middle, slowest first, I get the order in which Father
+   spilled the soup. An empty spill goes by its worked-out rate. There are no ties.
+2. I can tell the spills apart, and tell which object each belongs to. No patch is a false one.
+   Patches may share their outer lines.
+3. Every cricket's number, contour line and share follows from the cooling model in the key. A
+   share is right to within half a chirp.
 4. Father's route never passes through a wall or a railing.
 5. The answers at the foot of the page agree with the map. If I follow the dots, I meet each letter
-   once, in order.
+   once, in order. Each leg has an arrowhead, clear of the discs. Father takes the steps four times
+   at most, each time on a visibly separate track.
 6. I can read the page: no cricket hides another or an object, or is lost against the house, and no
-   text runs out of its place. A cricket includes its number and its "zz" or shrill marks. On the
-   answer map, no letter's disc hides a wall or a railing, or is cut by the frame.
+   text runs out of its place. A cricket includes its number and its "zz" or shrill marks.
+   Splashes, lines and shares hide no number, label or object, and none is hidden. On the answer
+   map, no letter's disc hides a wall or a railing, or is cut by the frame.
 7. Every page has its steps, swing, roller skate and dog, and a new run gives a new house.
+8. From the printed numbers and shares alone, I get every spill's true minute, with no tie between
+   bars, whether or not I round a subtracted share to a whole chirp.
+9. Grade 4 has no empty spill, grade 5 has two or three, and grade 6 three or four. The first spill
+   is never empty. Each empty spill has its own star witness, with a share from 1/2 to 1/5, and no
+   other spill warms it. But at grade 6, at least one is also warmed by exactly one other spill,
+   which has a heavy number, with a share from 1/2 to 1/10.
+10. There's no short cut. Ranking the star witnesses' own numbers among the heavy ones gives a wrong
+    order, and forgetting to subtract a second share gives a wrong minute. The key's example gives
+    away none of the page's spills.
+11. The pupil's copy shows the same puzzle as the copy with answers, and has no answer anywhere in
+    its file.
 
 ## Other rules
+- The map settles the order and each spill's object, and not the way that Father walked between
+  them. The route in SPEC.md is an example: only the screen door is on every route.
 - A trip has six to eight spills, at least three of them on the porch. They're two to four minutes
   apart, and the latest is one minute old.
 - Father visits exactly one thing twice, with another in between. It's the rake, the hammock or the
@@ -33,8 +45,13 @@
 - A spill is more than twice as near to its own object as to any other, or to the steps. That's
   measured to what's drawn, and a label counts as part of its object.
 - Exercise 1 has a lettered blank for each spill, and the answer map letters them in the same order.
+  Answer 1 gives each blank's letter, object and rate in the middle, before the story.
+- Answer 2 names where Father had just been, as the map labels it.
+- At grades 5 and 6, exercise 3 asks for the missing rates, and its answer shows each one's working.
+- The label "screen door" is clear of the roof and the door.
+- There are at least four titles and four openings.
 - At least one object on each map is innocent.
 - Walls and railings stop Father, but not warmth.
-- A ring so small that its cricket would cover it isn't drawn.
+- A ring so small that its cricket or splash would cover it isn't drawn.
 - The colors are mustard, avocado and brown, with their tints, on cream paper.
-- A case number gives the same page until the program is changed.
+- A case number and a grade give the same page until the program is changed.
