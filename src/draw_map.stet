@@ -78,7 +78,7 @@ fn drawing(thing: Thing) -> Html {
 
 fn labeled_thing(thing: Thing) -> Html {
   area = thing.footprint()
-  baseline = if thing.kind == :door { area.top - 2 } else { area.bottom - 5 }
+  baseline = if thing.kind == :door { area.top - 5 } else { area.bottom - 5 }
   label = haloed(typeset.line(thing.kind.label, Point(thing.at.x, baseline), label_style))
   ink.group("thing", "{ink.fill(area, "none")}{drawing(thing)}{label}")
 }

@@ -35,7 +35,7 @@ pub fn House.barriers(self) -> List<Rect> {
 }
 
 // The roofs overhang the walls.
-pub fn House.roof(self) -> Rect { Rect(@body.left - 10, -2, @body.right + 10, 34) }
+pub fn House.roof(self) -> Rect { Rect(@body.left - 10, -2, @body.right + 10, 24) }
 pub fn wing_roof(wing: Rect) -> Rect { Rect(wing.left - 8, -2, wing.right + 8, wing.bottom - 92) }
 
 // All that a cricket would be lost against, with a margin for outlines and the railings' posts.

@@ -33,10 +33,10 @@ def check_maps(figure, answers, ink):
     check_apart([(words(stop), ink.box(stop)) for stop in classed(answers, "stop")], in_frame, house)
     assert encloses(in_frame, ink.box(classed(answers, "trajectory")[0])), "the dots run into the frame"
 
-    # The door's label is meant to be on the wall, between the door and the roof.
+    # The door's label is meant to be on the wall, with room between the door and the roof.
     [label] = shapes(tagged(door, "text")[0])
     fittings = [ink.box(node) for node in above_ground if node.tag != SVG + "g"]
-    check_apart([(words(door), label)], ink.box(classed(layers, "wall")[0]), fittings)
+    check_apart([(words(door), grown(label, 5))], ink.box(classed(layers, "wall")[0]), fittings)
 
 
 def placed(node, tag):
