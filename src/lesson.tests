@@ -53,3 +53,14 @@ test "questions that pick a thing answer for that thing" {
 test "every final resting place has its ending" {
   expect trip.final_resting_places.all(kind => mishaps.ending(kind).contains(kind.label))
 }
+
+test "answer 2 names where Father had just been, whatever it was" {
+  var rng = random.new(0), made = evening()
+  for kind in Kind.all.filter(kind => kind is not :door) {
+    revisited: Kind = if kind == :rake { :hose } else { :rake }
+    made.stops[1].kind = revisited
+    made.stops[2].kind = kind
+    made.stops[3].kind = revisited
+    expect why_twice(edit rng, made).answer.contains(kind.label)
+  }
+}

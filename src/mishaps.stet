@@ -59,23 +59,24 @@ pub fn encounters(kind: Kind) -> List<Str> {
   }
 }
 
-// The state that a thing leaves him in, which explains whatever he does next. It follows "he was".
+// The state that a thing leaves him in, which explains whatever he does next. It follows "he was",
+// and names the thing.
 pub table aftermath(kind: Kind) -> Str {
   :door        => "still shouting at the screen door"
   :swing       => "walking backward, to keep an eye on the swing"
   :skate       => "on a roller skate, and was not consulted"
   :dog         => "looking over his shoulder, explaining things to the dog"
-  :rake        => "seeing two of everything, and avoided the wrong one"
+  :rake        => "seeing two of everything after the rake, and avoided the wrong one"
   :hammock     => "still rotating from the hammock"
   :hydrangea   => "wearing too much hydrangea to see"
   :hose        => "at the end of the garden hose, which is elastic"
   :wheelbarrow => "in a wheelbarrow, which has no steering"
-  :birdbath    => "being pursued by a wren"
+  :birdbath    => "being pursued from the birdbath by a wren"
   :gnome       => "hopping, on account of the gnome"
   :pool        => "wet from the wading pool, and had no traction"
   :flamingo    => "carrying a flamingo, which blocked his view"
   :rocker      => "launched there by the rocking chair"
-  :bottles     => "standing on a milk bottle, and it was going that way"
+  :bottles     => "standing on one of the milk bottles, and it was going that way"
 }
 
 // Why he met the thing at all, the first time.

@@ -8,12 +8,7 @@ from pages import tagged
 Findings = namedtuple("Findings", "things route ages times crossings")
 
 # How a joke may speak of an object, besides by its label.
-ALLUSIONS = {
-    "birdbath": "wren",
-    "garden hose": "loop of hose",
-    "milk bottles": "a milk bottle",
-    "rake": "seeing two of everything",
-}
+ALLUSIONS = {"garden hose": "loop of hose"}
 
 
 def objects_in(sentence, found):
@@ -41,6 +36,7 @@ def why_twice(answer, found, name):
     _, second = visits(name, found)
     _, excuse = answer.split("The second time, ")
     assert objects_in(excuse, found) == [found.route[second - 1]]
+    assert found.route[second - 1] in excuse
 
 
 def what_time(answer, found, name):
