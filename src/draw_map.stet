@@ -9,6 +9,7 @@ import ./ink
 import ./puzzle { Puzzle }
 import ./route
 import ./things { Thing, label_size }
+import ./trip { stop_letter }
 import ./typeset { Style }
 
 const label_style = Style { face: :italic, size: label_size, anchor: :middle }
@@ -63,9 +64,6 @@ fn stop_markers(puzzle: Puzzle) -> List<Html> {
 
   markers
 }
-
-// Stops are lettered, so that they aren't mixed up with the exercises or the crickets.
-pub fn stop_letter(index: Int) -> Text { "{Char(u8('a') + u8(index))}" }
 
 fn framed(content: Html) -> Html {
   "<g clip-path=\"url(#frame)\">\n{content}</g>\n{ink.outline(map_area, "none", 3.0)}"

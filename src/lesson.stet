@@ -4,9 +4,11 @@ import ./household { pick }
 import ./mishaps
 import ./puzzle { Puzzle }
 import ./things { Kind }
-import ./trip { Stop }
+import ./trip { Stop, stop_letter }
 
 pub data Exercise { question: Text, answer: Text }
+
+pub const blanks_per_row = 4
 
 // The first exercise always asks for the order of events.
 pub fn exercises(puzzle: Puzzle) -> List<Exercise> {
@@ -43,7 +45,7 @@ fn time_of(stop: Stop, puzzle: Puzzle) -> Text { puzzle.household.clock(stop.spi
 fn whole_route(edit rng: Rng, puzzle: Puzzle) -> Exercise {
   stops = puzzle.stops
   (_, again) = repeated_visit(stops)
-  var answer = "From {stops.map(stop => stop.kind.label).join(" to ")}."
+  var story = List<Text>()
   for index, stop in stops {
     event: Text = if index == stops.size - 1 {
       mishaps.ending(stop.kind)
@@ -53,14 +55,25 @@ fn whole_route(edit rng: Rng, puzzle: Puzzle) -> Exercise {
       pick(edit rng, mishaps.encounters(stop.kind))
     }
 
-    answer.add(" At {time_of(stop, puzzle)} {event}")
+    story.push("At {time_of(stop, puzzle)} {event}")
   }
 
   Exercise {
-    question: "Find the fastest cricket in each warm patch, and rank them, drowsiest first. Then "
-      + "pencil in Father’s route. Remember that Father cannot pass through a wall or a railing.",
-    answer,
+    question: "Find the rate in the middle of each spill, and rank the spills, drowsiest first. "
+      + "Then pencil in Father’s route. Remember that Father cannot pass through a wall or a railing.",
+    answer: "{filled_blanks(puzzle)}\n{story.join(" ")}",
   }
+}
+
+// Each blank's letter, object and rate in the middle, in the same rows as the blanks.
+fn filled_blanks(puzzle: Puzzle) -> Text {
+  var entries = List<Text>()
+  for index, stop in puzzle.stops {
+    rate = puzzle.weather.chirps_after(stop.spill.age)
+    entries.push("{stop_letter(index)}. {stop.kind.label}, {rate}")
+  }
+
+  entries.chunks(blanks_per_row).map(row => row.join("; ")).join(";\n") + "."
 }
 
 fn why_twice(edit rng: Rng, puzzle: Puzzle) -> Exercise {

@@ -7,6 +7,7 @@ fn evening() -> Puzzle {
   porch = made.house.decks[0].center()
   yard = Point(480, 600)
   made.household.counted = 65
+  made.weather.air_degrees = 55
   made.stops = [
     Stop { kind: :door, spill: Spill { at: porch, age: 14 } },
     Stop { kind: :rake, spill: Spill { at: yard, age: 11 } },
@@ -22,7 +23,8 @@ test "the answers tell what happened" {
   var rng = random.new(0)
   route = whole_route(edit rng, evening()).answer
   expect route.starts_with(
-    "From screen door to rake to roller skate to rake to hydrangea. At 7:51 "
+    "a. screen door, 97; b. rake, 110; c. roller skate, 129; d. rake, 165;\n"
+      + "e. hydrangea, 204.\nAt 7:51 "
   )
   expect route.contains(
     "At 8:01 the rake was ready for him again. At 8:04 he entered the hydrangea"

@@ -4,8 +4,9 @@ import ./draw_map
 import ./geometry { Point, Rect, map_area }
 import ./ink
 import ./key
-import ./lesson { Exercise }
+import ./lesson { Exercise, blanks_per_row }
 import ./puzzle { Puzzle }
+import ./trip
 import ./typeset { Column, Style }
 
 const art: Html = embed "art.svg"
@@ -95,9 +96,9 @@ fn questions(exercises: [Exercise], stop_count: Int) -> Column {
 // A lettered blank for each spill, for the pupil's pencil.
 fn add_blanks(edit column: Column, count: Int) {
   for index in 0..count {
-    if index % 4 == 0 { column.y += 26 }
-    x = column.left + 22 + index % 4 * 110
-    label = "{draw_map.stop_letter(index)}."
+    if index % blanks_per_row == 0 { column.y += 26 }
+    x = column.left + 22 + index % blanks_per_row * 110
+    label = "{trip.stop_letter(index)}."
     letter = typeset.line(label, Point(x, column.y), Style { face: :italic, size: 15 })
     rule = ink.stroke("M{x + 15} {column.y + 2}h86", ink.brown, 0.8)
     column.content.add(ink.group("blank", "{letter}{rule}"))

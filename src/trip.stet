@@ -39,6 +39,9 @@ const splash = 34
 pub fn spills(stops: [Stop]) -> List<Spill> { stops.map(stop => stop.spill) }
 pub fn places(stops: [Stop]) -> List<Point> { stops.map(stop => stop.spill.at) }
 
+// Stops are lettered, so that they aren't mixed up with the exercises or the crickets.
+pub fn stop_letter(index: Int) -> Text { "{Char(u8('a') + u8(index))}" }
+
 // The room that a cricket at this point takes up, with its number and its marks of mood.
 pub fn cricket_room(at: Point) -> Rect { Rect(at.x - 23, at.y - 26, at.x + 23, at.y + 10) }
 

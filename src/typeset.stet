@@ -78,8 +78,9 @@ pub fn line(text: Str, at: Point, style: Style) -> Html {
 // A column of text that's filled from the top down. `y` is the bottom of what has been set so far.
 pub data Column { left: Int, measure: Int, y: Int, content: Html = "" }
 
+// A line break in the text starts a new line.
 pub fn Column.paragraph(edit self, text: Str, style: Style, indent: Int = 0) {
-  for each_line in wrap(text, style.size, @measure - indent) {
+  for each_line in text.lines().flat_map(part => wrap(part, style.size, @measure - indent)) {
     @y += leading(style)
     @content.add(line(each_line, Point(@left + indent, @y), style))
   }

@@ -4,8 +4,8 @@ from collections import namedtuple
 
 from pages import tagged
 
-# The route, ages and times have an item for each spill, oldest first. Crossings are of the steps.
-Findings = namedtuple("Findings", "things route ages times crossings")
+# The route, rates, ages and times have an item for each spill, oldest first. Crossings are of the steps.
+Findings = namedtuple("Findings", "things route rates ages times crossings")
 
 # How a joke may speak of an object, besides by its label.
 ALLUSIONS = {"garden hose": "loop of hose"}
@@ -25,7 +25,8 @@ def counted(number, noun):
 
 def whole_route(answer, found):
     summary, *story = re.split(r" At (\d+:\d+) ", answer)
-    assert summary == f"From {' to '.join(found.route)}."
+    blanks = zip("abcdefgh", found.route, found.rates)
+    assert summary == "; ".join(f"{letter}. {name}, {rate}" for letter, name, rate in blanks) + "."
     assert story[::2] == found.times
     for index, (name, event) in enumerate(zip(found.route, story[1::2])):
         assert objects_in(event, found) == [name]
@@ -75,7 +76,7 @@ def discussion(answer, _found):
 
 
 METHODS = {
-    r"Find the fastest cricket in each warm patch, and rank them, drowsiest first\.": whole_route,
+    r"Find the rate in the middle of each spill, and rank the spills, drowsiest first\.": whole_route,
     r"Why did Father visit the (.+) twice\? \(Hint: where had he just been\?\)": why_twice,
     r"The neighbors heard a word when Father reached the (.+)\. Use the chart": what_time,
     r"Use the chart to find how long Father can remember where the (.+) is\.": how_long,

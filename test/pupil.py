@@ -244,7 +244,8 @@ def check_page(page):
     route = [min(things, key=lambda name: gap(at, things[name])) for at in places]
     assert find_owners(page, figure, places) == route
     chart = read_chart(key)
-    ages = [chart[crickets[at]] for at in places]
+    rates = [crickets[at] for at in places]
+    ages = [chart[rate] for rate in rates]
     hour, minute = map(int, re.search(r"residence, (\d+):(\d+)", words(page)).groups())
     times = ["%d:%02d" % divmod(60 * hour + minute - age, 60) for age in ages]
 
@@ -265,7 +266,8 @@ def check_page(page):
     key_bottom = points(key[0].get("transform"))[0][1] + float(tagged(key, "rect")[0].get("height"))
     assert turned_at - lowest > key_bottom + 20, "the answers run into the key"
 
-    return homework.check(exercises, answers, homework.Findings(things, route, ages, times, crossings))
+    found = homework.Findings(things, route, rates, ages, times, crossings)
+    return homework.check(exercises, answers, found)
 
 
 if __name__ == "__main__":
