@@ -4,12 +4,12 @@ import random { Rng }
 // `counted` is in minutes past seven in the evening.
 pub data Household { family: Str, soup: Str, counted: Int }
 
-const families = [
+pub const families = [
   "Henderson", "Pruitt", "Lindqvist", "Abernathy", "Kowalski", "Okafor", "Dunphy", "Yamada",
   "Gundersen", "Whitlock", "Ferraro", "Ostrander", "Delgado", "Bixby", "Novak", "Tibbets",
 ]
 
-const soups = [
+pub const soups = [
   "split pea", "cream of mushroom", "navy bean", "tomato", "oxtail", "chicken noodle",
   "cream of celery", "beef barley", "alphabet", "lentil", "turkey rice", "mock turtle",
 ]

@@ -1,10 +1,13 @@
 // Lays out the schoolbook page.
 import markup
+import random
 import ./draw_map
 import ./geometry { Point, Rect, map_area }
+import ./household { pick }
 import ./ink
 import ./key
 import ./lesson { Exercise, blanks_per_row }
+import ./openings
 import ./puzzle { Puzzle }
 import ./trip
 import ./typeset { Column, Style }
@@ -16,6 +19,7 @@ const map_top = 212
 const lesson_top = 940
 const answers_area = Rect { left: margin, top: 1436, right: sheet.right - margin, bottom: 1704 }
 const solution_percent = 37
+const opening_style = Style { size: 18 }
 
 // At its own size the page is 18 inches tall, and a browser would print it in pieces.
 const fit_to_paper: Html = `<style>@media print { :root { width: 100vw; height: 100vh } }</style>`
@@ -48,21 +52,16 @@ pub fn render(puzzle: Puzzle) -> Text {
 fn heading(puzzle: Puzzle) -> Html {
   right = sheet.right - margin
   banner = Style { face: :heading, size: 15, color: ink.cream }
+  var rng = random.stream(puzzle.seed, 2)
+  title = pick(edit rng, openings.titles)
   var introduction = Column { left: margin, measure: map_area.width(), y: 128 }
-  introduction.paragraph(
-    "Something has happened on this porch. We know that Father {puzzle.household.family} came out "
-      + "of the screen door with a pot of hot {puzzle.household.soup} soup. We know that there is "
-      + "no soup now. Father does not wish to discuss it. When a witness will not speak, the "
-      + "scientist does not lose heart. The scientist finds a smaller witness.",
-    Style { size: 18 },
-  )
-
+  introduction.paragraph(pick(edit rng, openings.paragraphs(puzzle.household)), opening_style)
   Html.join([
     ink.fill(Rect(0, 30, sheet.right, 62), ink.avocado),
     ink.fill(Rect(0, 62, sheet.right, 68), ink.mustard),
     typeset.line("UNIT FOUR · HEAT IN THE HOME", Point(margin, 52), banner),
     typeset.line("SCIENCE ALL AROUND US", Point(right, 52), Style { ..banner, anchor: :end }),
-    typeset.line("What the Crickets Know", Point(margin, 116), Style { face: :heading, size: 36 }),
+    typeset.line(title, Point(margin, 116), Style { face: :heading, size: 36 }),
     introduction.content,
   ])
 }

@@ -5,3 +5,23 @@ test "the exercises and the answers stay in their places" (seed: u32) {
   expect questions(exercises, made.stops.size).y <= lesson_top + key.area.height()
   expect answer_text(exercises).y <= answers_area.height()
 }
+
+test "every opening fits above the map, whatever the family and the soup" {
+  home = household.Household {
+    family: each(household.families),
+    soup: each(household.soups),
+    counted: 20,
+  }
+
+  for opening in openings.paragraphs(home) {
+    expect typeset.wrap(opening, opening_style.size, map_area.width()).size <= 3
+  }
+}
+
+test "at least four titles and four openings come up" {
+  made = puzzle.invent(1)
+  headings = List.filled_by(30, seed => heading(Puzzle { ..made, seed: u32(seed) }).xml()).join("")
+  expect openings.titles.count(title => headings.contains(title)) >= 4
+  paragraphs = openings.paragraphs(made.household)
+  expect paragraphs.count(opening => headings.contains(opening.first_bytes(30))) >= 4
+}
