@@ -28,3 +28,12 @@ test "a bad seed, or a file that can't be saved, is reported" with scenarios {
     expect unsaved.exit_code == 1 and unsaved.stderr.contains("no such file or folder")
   })
 }
+
+test "the pupil's copy is the same down to the foot, and has no answers" with scenarios {
+  with_tool(() => {
+    (puzzle, answers) = run_command("--seed 9").stdout.cut_text(`<g class="answers"`)
+    pupils = run_command("--seed 9 --no-answers").stdout
+    expect answers is not none and pupils.starts_with(puzzle + `<g class="worksheet">`)
+    expect not ["ANSWERS", "answers", "trajectory", `"stop"`].any(word => pupils.contains(word))
+  })
+}

@@ -17,14 +17,17 @@ const sheet = Rect { left: 0, top: 0, right: 1100, bottom: 1730 }
 const margin = 70
 const map_top = 212
 const lesson_top = 940
-const answers_area = Rect { left: margin, top: 1436, right: sheet.right - margin, bottom: 1704 }
+const foot = Rect { left: margin, top: 1436, right: sheet.right - margin, bottom: 1704 }
 const solution_percent = 37
 const opening_style = Style { size: 18 }
 
 // At its own size the page is 18 inches tall, and a browser would print it in pieces.
 const fit_to_paper: Html = `<style>@media print { :root { width: 100vw; height: 100vh } }</style>`
 
-pub fn render(puzzle: Puzzle) -> Text {
+// The two editions differ only at the foot of the page.
+pub type Edition = teacher | pupil
+
+pub fn render(puzzle: Puzzle, edition: Edition) -> Text {
   exercises = lesson.exercises(puzzle)
   parts = [
     ink.fill(sheet, ink.paper),
@@ -33,7 +36,11 @@ pub fn render(puzzle: Puzzle) -> Text {
     caption(puzzle),
     ink.group("key", ink.moved(Point(margin, lesson_top), key.draw(puzzle.weather))),
     ink.group("exercises", questions(exercises, puzzle.stops.size).content),
-    answers(exercises, puzzle),
+    ink.stroke("M{foot.left} {foot.top - 12}H{foot.right}", ink.avocado, 1.0),
+    match edition {
+      :teacher => answers(exercises, puzzle)
+      :pupil => room_for_working()
+    },
   ]
 
   document: Html = """
@@ -106,13 +113,28 @@ fn add_blanks(edit column: Column, count: Int) {
   column.y += 10
 }
 
+fn room_for_working() -> Html {
+  y = foot.top + 26
+  date_left = foot.right - 300
+  work = Rect { ..foot, top: y + 20 }
+  note = "Show your work here. Keep it away from soup."
+  parts = [
+    typeset.line("Name", Point(foot.left, y), Style { size: 17 }),
+    ink.stroke("M{foot.left + 48} {y + 2}H{date_left - 30}", ink.brown, 0.8),
+    typeset.line("Date", Point(date_left, y), Style { size: 17 }),
+    ink.stroke("M{date_left + 40} {y + 2}H{foot.right}", ink.brown, 0.8),
+    ink.outline(work, ink.cream, 0.8),
+    typeset.line(note, Point(work.left + 12, work.top + 22), Style { face: :italic, size: 15 }),
+  ]
+
+  ink.group("worksheet", Html.join(parts))
+}
+
 // The answers are laid out the right way up, and then turned about their far corner.
 fn answers(exercises: [Exercise], puzzle: Puzzle) -> Html {
-  area = answers_area
   scale = F64(solution_percent) / 100.0
-  rule = ink.stroke("M{area.left} {area.top - 12}H{area.right}", ink.avocado, 1.0)
   """
-    {rule}<g class="answers" transform="translate({area.right} {area.bottom}) rotate(180)">
+    <g class="answers" transform="translate({foot.right} {foot.bottom}) rotate(180)">
     <g transform="scale({scale})">{draw_map.solution(puzzle)}</g>
     {answer_text(exercises).content}</g>
 
@@ -121,7 +143,7 @@ fn answers(exercises: [Exercise], puzzle: Puzzle) -> Html {
 
 fn answer_text(exercises: [Exercise]) -> Column {
   left = map_area.width() * solution_percent / 100 + 20
-  var column = Column { left, measure: answers_area.width() - left, y: 16 }
+  var column = Column { left, measure: foot.width() - left, y: 16 }
   title = Style { face: :heading, size: 12, color: ink.avocado }
   column.content.add(typeset.line("ANSWERS. DO NOT SHOW FATHER.", Point(left, 10), title))
   for index, exercise in exercises {

@@ -45,10 +45,14 @@ def along(path):
             yield (a + (c - a) * piece / pieces, b + (d - b) * piece / pieces)
 
 
+def printed(*options):
+    command = [os.environ["PROGRAM"], *map(str, options)]
+    return ElementTree.fromstring(subprocess.check_output(command, timeout=60))
+
+
 def check_case(check, seed):
-    command = [os.environ["PROGRAM"], "--seed", str(seed)]
     try:
-        return check(ElementTree.fromstring(subprocess.check_output(command, timeout=60)))
+        return check(printed("--seed", seed))
     except Exception as error:
         raise AssertionError(f"case {seed}: {error!r}") from error
 

@@ -1,0 +1,32 @@
+#!/usr/bin/env python3
+"""Lays the pupil's copy beside the copy with answers. Only the foot of the page may differ."""
+from xml.etree.ElementTree import tostring
+
+from ink import Box, around, shapes
+from pages import classed, printed, tagged, words
+from proofreader import MARGIN, boxes, check_apart, placed
+
+
+def check_copies(*options):
+    """Returns what the pupil's copy has in place of the answers."""
+    teachers, pupils = printed(*options), printed(*options, "--no-answers")
+    [answers], [worksheet] = classed(teachers, "answers"), classed(pupils, "worksheet")
+    teachers.remove(answers)
+    pupils.remove(worksheet)
+    assert tostring(teachers) == tostring(pupils), f"the copies of {options} differ"
+    assert not any(classed(pupils, name) for name in ["answers", "trajectory", "stop"])
+
+    key_frame = boxes(classed(pupils, "key")[0], "rect")[0]
+    foot = Box(MARGIN, key_frame.bottom + 20,
+               float(pupils.get("width")) - MARGIN, float(pupils.get("height")) - 20)
+    rules = [("a line", around(shapes(rule))) for rule in tagged(worksheet, "path")]
+    [room] = placed(worksheet, "rect")
+    check_apart([*placed(worksheet, "text")[:2], *rules, room], foot)
+    assert words(worksheet).startswith("Name Date ") and len(rules) == 2
+    assert room[1].bottom - room[1].top > 200, "there's no room for working"
+    return tostring(worksheet)
+
+
+if __name__ == "__main__":
+    # A foot that's the same for every case can't hold an answer to any of them.
+    assert len({check_copies("--seed", seed) for seed in range(20)}) == 1
