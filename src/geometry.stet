@@ -74,6 +74,11 @@ proof fn squares_keep_order(small: Int, large: Int) {
   claim if 0 <= small <= max(large, -large) { small * small <= large * large }
 }
 
+// The point that is `part / whole` of the way to another, to within a unit.
+pub fn Point.toward(self, other: Point, part: Int, whole: Int) -> Point {
+  Point(@x + (other.x - @x) * part / whole, @y + (other.y - @y) * part / whole)
+}
+
 pub fn Point.rect(self) -> Rect { Rect(@x, @y, @x, @y) }
 
 // Every point of the box is more than twice as far from `at` as `near` is.

@@ -7,7 +7,7 @@ pub const front_wall_y = 132
 pub const door_width = 48
 const rail_width = 8
 const steps_width = 84
-const steps_depth = 48
+pub const steps_depth = 48
 
 pub data House {
   body: Rect,
@@ -48,6 +48,24 @@ pub fn House.drawn_parts(self) -> List<Rect> {
 pub fn House.is_on_porch(self, point: Point) -> Bool { @decks.any(deck => deck.has(point)) }
 
 pub fn House.has_side_steps(self) -> Bool { @steps.top < @decks[0].bottom }
+
+// The way down the steps, one unit long.
+fn House.downstairs(self) -> Point {
+  if @has_side_steps() { Point((@steps.left - @decks[0].left).sign(), 0) } else { Point(0, 1) }
+}
+
+// The point that's this far across the steps, and this far down them, from their middle.
+pub fn House.by_the_steps(self, across: Int, down: Int) -> Point {
+  (middle, way) = (@steps.center(), @downstairs())
+  Point(middle.x + across * way.y + down * way.x, middle.y - across * way.x + down * way.y)
+}
+
+// The reverse: how far across and down a point is.
+pub fn House.from_the_steps(self, point: Point) -> (Int, Int) {
+  (middle, way) = (@steps.center(), @downstairs())
+  (dx, dy) = (point.x - middle.x, point.y - middle.y)
+  (dx * way.y - dy * way.x, dx * way.x + dy * way.y)
+}
 
 pub fn build(edit rng: Rng) -> House {
   shape = Shape.all[rng.below(Shape.all.size)]

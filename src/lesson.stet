@@ -4,6 +4,7 @@ import ./household { pick }
 import ./mishaps
 import ./puzzle { Puzzle }
 import ./things { Kind }
+import ./tracks
 import ./trip { Stop, stop_letter }
 
 pub data Exercise { question: Text, answer: Text }
@@ -139,8 +140,7 @@ fn testimony(edit rng: Rng, puzzle: Puzzle) -> Exercise {
 }
 
 fn use_of_steps(puzzle: Puzzle) -> Exercise {
-  is_on_porch = puzzle.stops.map(stop => puzzle.house.is_on_porch(stop.spill.at))
-  count = is_on_porch.chunks_by(side => side).size - 1
+  count = tracks.needed(puzzle.house, trip.places(puzzle.stops)).size
   Exercise {
     question: "How many times did Father go up or down the steps? Count all methods.",
     answer: "{count.with_noun("time", "times")}. "

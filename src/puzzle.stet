@@ -8,6 +8,7 @@ import ./house { House }
 import ./household { Household, pick }
 import ./route
 import ./things { Thing }
+import ./tracks
 import ./trip { Plot, Stop }
 
 pub data Puzzle {
@@ -92,10 +93,14 @@ fn draft(edit rng: Rng, seed: u32, plot: Plot) -> Puzzle? {
   family = household.choose(edit rng)
   weather = Weather { air_degrees: rng.between(52, 62), breeze: pick(edit rng, Breeze.all) }
   home = house.build(edit rng)
+  if home.has_side_steps() != plot.has_side_steps { return none }
   objects = try things.furnish(edit rng, home, [plot.revisited, plot.ending])
   stops = try trip.plan(edit rng, plot, weather, home, objects)
   obstacles = home.barriers() + objects.map(thing => thing.footprint())
-  path = try route.through(trip.places(stops), obstacles, home.steps)
+  places = trip.places(stops)
+  path = try route.through(places, obstacles, home.steps, tracks.lay(home, places))
+  legs = route.legs(path, places)
+  if route.is_knotted(legs, home.steps) { return none }
   spills = trip.spills(stops)
   rings = contours.trace(weather, spills)
   bystanders = crickets.seat_bystanders(edit rng, weather, spills, rings, home, objects)

@@ -1,6 +1,7 @@
 // Finds the way that Father went from each spill to the next.
 import graph { Network }
 import ./geometry { Point, Rect, map_area }
+import ./tracks { Track }
 
 // How far he keeps from whatever he goes around, and how wide he takes its corners.
 const elbow_room = 5
@@ -8,6 +9,13 @@ const corner_room = 13
 
 // His dots stay clear of the map's frame.
 const in_bounds: Rect = map_area.grown(-6)
+
+// Dots that are nearer than `dots_apart` look like one track. Within `knot_reach` of the steps, two
+// legs may only be that near while they cross.
+const dots_apart = 10
+const knot_reach = 70
+const longest_crossing = 48
+const pace = 4
 
 // On the answer map, a lettered disc marks each stop.
 pub const marker_radius = 21
@@ -54,11 +62,19 @@ pub fn is_clear(path: [Point], barriers: [Rect]) -> Bool {
 }
 
 // Returns a path through the stops in order, or none if one of them can't be reached. It's only
-// on the steps when it has to be, since an exercise counts those times.
-pub fn through(stops: [Point], obstacles: [Rect], steps: Rect) -> List<Point>? {
+// on the steps along a track, since an exercise counts those times.
+pub fn through(
+  stops: [Point],
+  obstacles: [Rect],
+  steps: Rect,
+  over_steps: [Track],
+) -> List<Point>? {
   claim if result is some(path) { takes_in(path, stops, markers_at(stops)) }
 
   markers = markers_at(stops)
+
+  // A leg that grazed the top or the foot of the steps would join up the tracks there.
+  landing = steps.grown(dots_apart)
   var path: List<Point> = [try stops.first()]
   for stop in 1..stops.size {
     invariant gets_to(path, stops, markers, stop - 1)
@@ -67,11 +83,19 @@ pub fn through(stops: [Point], obstacles: [Rect], steps: Rect) -> List<Point>? {
     other_markers = markers[..stop - 1] + markers[stop + 1..]
     in_the_way = obstacles + other_markers
     padded = in_the_way.map(obstacle => obstacle.grown(elbow_room))
+    avoided = padded + [landing.grown(elbow_room)]
+    turning_places = corners(in_the_way + [landing], path)
+    turns = if over_steps.first_where(track => track.stop == stop) is some(track) {
+      ends = [track.from, track.to]
+      if not (is_clear(ends, padded) and is_clear(ends, markers)) { return none }
+      before = try shortest_way(start, track.from, turning_places, avoided)
+      after = try shortest_way(track.to, stops[stop], turning_places, avoided)
+      before + ends + after
+    } else {
+      try shortest_way(start, stops[stop], turning_places, avoided)
+    }
 
-    // The steps are no place to dodge a marker.
-    turning_places = corners(in_the_way).filter(corner => not steps.has(corner))
-    turns = try shortest_way(start, stops[stop], turning_places, padded)
-    points = leg(start, turns, stops[stop], padded, steps)
+    points = leg(start, turns, stops[stop], avoided)
     if not is_clear([start] + points, other_markers) { panic("a leg goes around the markers") }
 
     // The leg that was just checked is the tail of the longer path.
@@ -82,6 +106,36 @@ pub fn through(stops: [Point], obstacles: [Rect], steps: Rect) -> List<Point>? {
   path
 }
 
+// Cuts a path at each stop, and returns points along each leg that are about a `pace` apart.
+pub fn legs(path: [Point], stops: [Point]) -> List<List<Point>> {
+  var finished = List<List<Point>>(), current = List<Point>()
+  for i in 1..path.size {
+    pieces = path[i - 1].distance(path[i]) / pace + 1
+    for piece in 1..=pieces { current.push(path[i - 1].toward(path[i], piece, pieces)) }
+    if stops.get(finished.size + 1) == path[i] { finished.push(replace(edit current, [])) }
+  }
+
+  finished
+}
+
+// Near the steps, two legs run together for longer than it takes to cross.
+pub fn is_knotted(walked: [List<Point>], steps: Rect) -> Bool {
+  nearby = walked.map(points => points.filter(point => steps.grown(knot_reach).has(point)))
+  any later in 0..nearby.size {
+    nearby[..later].any(earlier => runs_along(nearby[later], earlier))
+  }
+}
+
+fn runs_along(points: [Point], others: [Point]) -> Bool {
+  var length = 0
+  for point in points {
+    length = if others.any(other => other.distance(point) < dots_apart) { length + pace } else { 0 }
+    if length > longest_crossing { return true }
+  }
+
+  false
+}
+
 // Returns the places where the shortest way from `start` to `end` turns, or none if there's no way.
 fn shortest_way(
   start: Point,
@@ -89,6 +143,7 @@ fn shortest_way(
   turning_places: [Point],
   obstacles: [Rect],
 ) -> List<Point>? {
+  if is_clear([start, end], obstacles) { return [] }
   places: List<Point> = [start, end] + turning_places
   var sight_lines = List<(Int, Int)>(), lengths = List<u32>()
   for to in 0..places.size {
@@ -105,30 +160,33 @@ fn shortest_way(
 }
 
 // Returns the points after `start`, by way of each turn, up to `end`.
-fn leg(start: Point, turns: [Point], end: Point, obstacles: [Rect], steps: Rect) -> List<Point> {
+fn leg(start: Point, turns: [Point], end: Point, obstacles: [Rect]) -> List<Point> {
   claim result.last() == end
 
-  and_steps = obstacles + [steps]
   targets = turns + [end]
   var points = List<Point>(), from = start
   for done, to in targets {
     invariant done == 0 or points.last() == targets[done - 1]
 
-    avoided = if steps.is_missed_by(from, to) { and_steps[..] } else { obstacles }
-    points.extend(lurch(from, to, avoided))
+    points.extend(lurch(from, to, obstacles))
     from = to
   }
 
   points
 }
 
-// A shortest way around boxes only ever turns at their corners.
-fn corners(obstacles: [Rect]) -> List<Point> {
+// A shortest way around boxes only ever turns at their corners. He takes one wider each time, so
+// that his dots don't run together.
+fn corners(obstacles: [Rect], walked: [Point]) -> List<Point> {
   var points = List<Point>()
   for obstacle in obstacles {
     around = obstacle.grown(corner_room)
-    for x in [around.left, around.right] {
-      for y in [around.top, around.bottom] { points.push(Point(x, y)) }
+    for (x, dx) in [(around.left, -corner_room), (around.right, corner_room)] {
+      for (y, dy) in [(around.top, -corner_room), (around.bottom, corner_room)] {
+        var corner = Point(x, y)
+        while walked.has(corner) { corner = Point(corner.x + dx, corner.y + dy) }
+        points.push(corner)
+      }
     }
   }
 

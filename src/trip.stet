@@ -6,6 +6,7 @@ import ./house { House }
 import ./household { pick }
 import ./route
 import ./things { Kind, Thing }
+import ./tracks
 
 // One spill, and the thing that caused it.
 pub data Stop { kind: Kind, spill: Spill }
@@ -25,12 +26,13 @@ pub const final_resting_places: List<Kind> = [
   :swing,
 ]
 
-// The two fixed points of the story.
-pub data Plot { revisited: Kind, ending: Kind }
+// The fixed points of the story.
+pub data Plot { revisited: Kind, ending: Kind, has_side_steps: Bool }
 
 pub fn choose_plot(edit rng: Rng) -> Plot {
   revisited = pick(edit rng, worth_revisiting)
-  Plot { revisited, ending: pick(edit rng, final_resting_places.filter(kind => kind != revisited)) }
+  ending = pick(edit rng, final_resting_places.filter(kind => kind != revisited))
+  Plot { revisited, ending, has_side_steps: rng.chance(0.2) }
 }
 
 // The farthest that a spill lands from the thing that caused it.
@@ -79,7 +81,7 @@ pub fn plan(
 
   if sites.size < count or sites.count(site => house.is_on_porch(site.at)) < 3 { return none }
   sites.swap(3, count - 1)
-  put_in_order(edit rng, edit sites)
+  put_in_order(edit rng, edit sites, house)
   put_on_the_clock(edit rng, sites)
 }
 
@@ -153,13 +155,15 @@ fn is_no_rival(landmark: Rect, at: Point, distance: Int, ink: Point) -> Bool {
   landmark.gap(at.rect()) >= 2 * distance + 10 and landmark.is_well_beyond(at, ink)
 }
 
-// Shuffles all but the first and last, until something happens between the two visits to one thing.
-fn put_in_order(edit rng: Rng, edit sites: [Site]) {
+// Shuffles all but the first and last, until something happens between the two visits to one thing,
+// and the steps have a track for each time that he takes them.
+fn put_in_order(edit rng: Rng, edit sites: [Site], house: House) {
   claim every site in sites { (old sites).has(site) }
 
   last = sites.size - 1
   loop {
     rng.shuffle(edit sites[1..last])
+    if tracks.needed(house, sites.map(site => site.at)).size > tracks.max_count { continue }
     if every i in 0..last { sites[i].kind != sites[i + 1].kind } { return }
   }
 }

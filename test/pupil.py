@@ -4,7 +4,7 @@ key says, and then turns the page over to check the answers. An argument sets ho
 import math
 import re
 import string
-from itertools import groupby
+from itertools import groupby, permutations
 
 import homework
 import ink
@@ -190,6 +190,24 @@ def follow_dots(answers):
     return "".join(letter for letter, _ in groupby(met))
 
 
+def read_legs(path, places):
+    """Returns points along the dots from each spill to the next."""
+    ends = [path.index(place) for place in places]
+    return [list(along(path[start:end + 1])) for start, end in zip(ends, ends[1:])]
+
+
+def check_tracks(legs, steps, pen):
+    """On the steps there's a dot's width of paper between tracks. Near them, tracks only cross."""
+    nearby = [[point for point in leg if gap(point, steps) < 60] for leg in legs]
+    for leg, other in permutations(filter(None, nearby), 2):
+        apart = {point: min(math.dist(point, dot) for dot in other) for point in leg}
+        assert all(apart[point] >= 2 * pen for point in leg if gap(point, steps) == 0), "tracks merge"
+        for is_touching, run in groupby(leg, key=lambda point: apart[point] < pen):
+            run = list(run)
+            length = sum(step for step in map(math.dist, run, run[1:]) if step <= 3)
+            assert not is_touching or length <= 50, f"the dots are knotted at {run[0]}"
+
+
 def check_trajectory(figure, answers, places):
     """Returns how many times the dotted line goes over the steps."""
     path = points(classed(answers, "trajectory")[0].get("points"))
@@ -209,6 +227,9 @@ def check_trajectory(figure, answers, places):
         is_on_steps = gap(point, steps) == 0
         crossings += is_on_steps and not was_on_steps
         was_on_steps = is_on_steps
+    assert crossings <= 4, f"Father takes the steps {crossings} times"
+    pen = float(classed(answers, "trajectory")[0].get("stroke-width"))
+    check_tracks(read_legs(path, places), steps, pen)
     return crossings
 
 
