@@ -1,5 +1,6 @@
 // Draws Figure 9 itself, in the map's own units.
 import markup
+import ./arrows { Arrow }
 import ./contours { Ring }
 import ./crickets { Cricket }
 import ./draw_house
@@ -46,8 +47,14 @@ pub fn solution(puzzle: Puzzle) -> Html {
     <g opacity=".65">{Html.join(plan)}</g>
     {house.railings.map(railing => ink.fill(railing, ink.avocado))}
     <polyline class="trajectory" points="{points}" fill="none" stroke="{ink.brown}" stroke-width="7" stroke-dasharray="0.1 13"/>
+    {puzzle.arrowheads.map(arrow => arrowhead(arrow))}
     {stop_markers(puzzle)}
     """)
+}
+
+fn arrowhead(arrow: Arrow) -> Html {
+  corners = arrow.corners().map(corner => "{corner.x} {corner.y}")
+  ink.group("arrowhead", ink.shape("M{corners.join("L")}z", ink.brown, 1.0))
 }
 
 fn stop_markers(puzzle: Puzzle) -> List<Html> {

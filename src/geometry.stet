@@ -36,6 +36,16 @@ pub fn Rect.grown(self, margin: Int) -> Rect {
   Rect(@left - margin, @top - margin, @right + margin, @bottom + margin)
 }
 
+// The smallest box that holds both.
+pub fn Rect.joined(self, other: Rect) -> Rect {
+  Rect(
+    min(@left, other.left),
+    min(@top, other.top),
+    max(@right, other.right),
+    max(@bottom, other.bottom),
+  )
+}
+
 // Swaps the left and right of the map.
 pub fn Rect.mirrored(self) -> Rect {
   Rect(map_area.right - @right, @top, map_area.right - @left, @bottom)

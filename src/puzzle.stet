@@ -1,5 +1,6 @@
 // Invents one evening's puzzle from a seed.
 import random { Rng }
+import ./arrows { Arrow }
 import ./contours { Ring }
 import ./cooling { Breeze, Spill, Weather }
 import ./crickets { Cricket }
@@ -20,6 +21,8 @@ pub data Puzzle {
   // In the order that they happened.
   stops: List<Stop>,
   path: List<Point>,
+  // One on each leg of the path.
+  arrowheads: List<Arrow>,
   rings: List<Ring>,
   // One in each spill, in the order of the stops, and then the bystanders.
   crickets: List<Cricket>,
@@ -101,6 +104,7 @@ fn draft(edit rng: Rng, seed: u32, plot: Plot) -> Puzzle? {
   path = try route.through(places, obstacles, home.steps, tracks.lay(home, places))
   legs = route.legs(path, places)
   if route.is_knotted(legs, home.steps) { return none }
+  arrowheads = try arrows.along(legs, route.markers_at(places) + home.drawn_parts())
   spills = trip.spills(stops)
   rings = contours.trace(weather, spills)
   bystanders = crickets.seat_bystanders(edit rng, weather, spills, rings, home, objects)
@@ -112,6 +116,7 @@ fn draft(edit rng: Rng, seed: u32, plot: Plot) -> Puzzle? {
     things: objects,
     stops,
     path,
+    arrowheads,
     rings,
     crickets: crickets.listen(weather, spills, bystanders),
   }

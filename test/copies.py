@@ -14,7 +14,7 @@ def check_copies(*options):
     teachers.remove(answers)
     pupils.remove(worksheet)
     assert tostring(teachers) == tostring(pupils), f"the copies of {options} differ"
-    assert not any(classed(pupils, name) for name in ["answers", "trajectory", "stop"])
+    assert not any(classed(pupils, name) for name in ["answers", "trajectory", "stop", "arrowhead"])
 
     key_frame = boxes(classed(pupils, "key")[0], "rect")[0]
     foot = Box(MARGIN, key_frame.bottom + 20,

@@ -30,7 +30,9 @@ def check_maps(figure, answers, ink):
     check_apart(in_the_open, in_frame, house)
 
     # The answer map has the same house and frame, in the same units.
-    check_apart([(words(stop), ink.box(stop)) for stop in classed(answers, "stop")], in_frame, house)
+    discs = [(words(stop), ink.box(stop)) for stop in classed(answers, "stop")]
+    arrowheads = [("an arrowhead", ink.box(node)) for node in classed(answers, "arrowhead")]
+    check_apart(discs + arrowheads, in_frame, house)
     assert encloses(in_frame, ink.box(classed(answers, "trajectory")[0])), "the dots run into the frame"
 
     # The door's label is meant to be on the wall, with room between the door and the roof.

@@ -208,6 +208,17 @@ def check_tracks(legs, steps, pen):
             assert not is_touching or length <= 50, f"the dots are knotted at {run[0]}"
 
 
+def check_arrowheads(answers, legs):
+    """Each leg has one, which lies along it and points on toward the next letter."""
+    for arrowhead, leg in zip(classed(answers, "arrowhead"), legs, strict=True):
+        tip, (a, b), (c, d) = points(tagged(arrowhead, "path")[0].get("d"))
+        tail = ((a + c) / 2, (b + d) / 2)
+        (tail_off, tail_at), (tip_off, tip_at) = (
+            min((math.dist(end, point), at) for at, point in enumerate(leg)) for end in [tail, tip])
+        assert max(tail_off, tip_off) < 3 and math.dist(tail, tip) >= 20, "an arrowhead is off its leg"
+        assert tail_at < tip_at, "an arrowhead points backward"
+
+
 def check_trajectory(figure, answers, places):
     """Returns how many times the dotted line goes over the steps."""
     path = points(classed(answers, "trajectory")[0].get("points"))
@@ -229,7 +240,9 @@ def check_trajectory(figure, answers, places):
         was_on_steps = is_on_steps
     assert crossings <= 4, f"Father takes the steps {crossings} times"
     pen = float(classed(answers, "trajectory")[0].get("stroke-width"))
-    check_tracks(read_legs(path, places), steps, pen)
+    legs = read_legs(path, places)
+    check_tracks(legs, steps, pen)
+    check_arrowheads(answers, legs)
     return crossings
 
 
