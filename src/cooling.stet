@@ -59,6 +59,23 @@ fn warmth_from(breeze: Breeze, spill: Spill, point: Point) -> Int {
   warmth_by_age[spill.age] * left * left / (reach * reach)
 }
 
+pub fn Weather.warms(self, spill: Spill, point: Point) -> Bool {
+  reach_left(@breeze, spill.at, point) > 0
+}
+
+// A share of a spill's warmth is one of this many equal parts.
+pub type Parts = Int where 2 <= it <= 10
+
+// Returns the share of a spill's warmth that reaches a point, if it's that simple. A share has to
+// be right to half a chirp. This allows a quarter, since the number that's shared is rounded too.
+pub fn Weather.share_at(self, spill: Spill, point: Point) -> Parts? {
+  whole = warmth_by_age[spill.age]
+  felt = warmth_from(@breeze, spill, point)
+  if felt == 0 { return none }
+  parts = try Parts.of((whole + felt / 2) / felt)
+  if 4 * chirps_per_degree * (felt * parts - whole).abs() <= degree * parts { parts } else { none }
+}
+
 // The point is in the middle of spill k, and beyond the reach of all the others.
 spec fn is_only_in(breeze: Breeze, spills: [Spill], k: Int, point: Point) -> Bool {
   0 <= k < spills.size

@@ -31,3 +31,12 @@ test "spills that are close in place or time, or out of order, aren't distinct" 
   expect not evening.are_distinct([first, Spill { at: Point(each(179, -179), 0), age: 3 }])
   expect not evening.are_distinct([first, Spill { at: Point(180, 0), age: each(4, 5, 9) }])
 }
+
+test "a point has a share only where the warmth is close to a simple fraction" {
+  spill = Spill { at: origin, age: 3 }
+  expect evening.share_at(spill, each(Point(90, 0), Point(-60, 0), Point(0, 72))) == 4
+  expect evening.chirps_at([spill], Point(90, 0)) == 89
+  expect evening.share_at(spill, Point(120, 0)) == 9
+  expect evening.share_at(spill, Point(each(0, 30, 88, 92, 150, 180), 0)) is none
+  expect evening.warms(spill, Point(179, 0)) and not evening.warms(spill, Point(180, 0))
+}

@@ -1,0 +1,54 @@
+// The pupil's arithmetic, from a star witness's number back to the middle of an empty spill. It
+// sees only what's printed on the page.
+import ./cooling { Age, Parts, Weather, max_age }
+
+// A star witness reads `reading`, and gets one of `parts` equal parts of its spill's warmth.
+pub data Clue { reading: Int, parts: Parts, neighbor: Neighbor? = none }
+
+// Another spill that warms the witness, with its heavy number and its share.
+pub data Neighbor { heavy: Int, parts: Parts }
+
+pub type Rounding = down | nearest | up
+
+// The chirps that the neighbor adds to the witness.
+pub fn Neighbor.chirps(self, weather: Weather, rounding: Rounding) -> Int {
+  extra = @heavy - weather.night_chirps()
+  match rounding {
+    :down => extra.floor_div(@parts)
+    :nearest => (extra + @parts / 2).floor_div(@parts)
+    :up => extra.ceil_div(@parts)
+  }
+}
+
+// What the pupil subtracts for the neighbor, if there is one.
+pub fn Clue.borrowed(self, weather: Weather, rounding: Rounding) -> Int {
+  if @neighbor is some(neighbor) { neighbor.chirps(weather, rounding) } else { 0 }
+}
+
+// The rate in the middle, for a pupil who subtracts this many chirps.
+pub fn Clue.worked_back(self, weather: Weather, subtracted: Int) -> Int {
+  night = weather.night_chirps()
+  night + @parts * (@reading - night - subtracted)
+}
+
+// Returns the minutes under the chart's nearest bar, or none if two bars tie.
+pub fn nearest_bar(weather: Weather, rate: Int) -> Age? {
+  for age in 1..=max_age {
+    miss = (weather.chirps_after(age) - rate).abs()
+    is_nearest = every other in 1..=max_age {
+      other == age or miss < (weather.chirps_after(other) - rate).abs()
+    }
+
+    if is_nearest { return age }
+  }
+
+  none
+}
+
+// The clue gives this age however the pupil rounds, and another if the pupil forgets a neighbor.
+pub fn Clue.is_fair(self, weather: Weather, age: Age) -> Bool {
+  nearest_bar(weather, @worked_back(weather, @borrowed(weather, :down))) == age
+    and nearest_bar(weather, @worked_back(weather, @borrowed(weather, :up))) == age
+    and (@neighbor is none
+      or (nearest_bar(weather, @worked_back(weather, 0)) is some(hasty) and hasty != age))
+}
