@@ -1,9 +1,10 @@
-// Posts the witnesses: one in each spill, some along the contour lines and a few out in the cold.
+// Posts the witnesses: one for each spill, some along the contour lines and a few out in the cold.
 import random { Rng }
 import ./contours { Ring }
 import ./cooling { Spill, Weather }
-import ./geometry { Point, map_area }
+import ./geometry { Point, Rect, map_area }
 import ./house { House }
+import ./stars { Star, witness_of }
 import ./things { Thing }
 import ./trip { cricket_room, has_room_for_cricket }
 
@@ -14,17 +15,22 @@ const spacing = 150
 const tries_in_the_cold = 20
 
 // Returns a cricket for each spill, in the same order, and then the bystanders.
-pub fn listen(weather: Weather, spills: [Spill], bystanders: [Point]) -> List<Cricket> {
+pub fn listen(
+  weather: Weather,
+  spills: [Spill],
+  stars: [Star?],
+  bystanders: [Point],
+) -> List<Cricket> {
   claim result.size == spills.size + bystanders.size
-  claim every k in 0..spills.size { result[k].at == spills[k].at }
+  claim every k in 0..spills.size { result[k].at == witness_of(k, spills, stars) }
   claim every cricket in result { cricket.rate == weather.chirps_at(spills, cricket.at) }
 
-  places = spills.map(spill => spill.at) + bystanders
+  places = List.filled_by(spills.size, k => witness_of(k, spills, stars)) + bystanders
   places.map(at => Cricket { at, rate: weather.chirps_at(spills, at) })
 }
 
-// Returns places for the crickets that aren't in a spill. Each is on a line whose rate it has, so
-// that it labels the line, or else is beyond all warmth.
+// Returns places for the crickets that speak for no spill. Each is on a line whose rate it has, so
+// that it labels the line, or else is beyond all warmth. They keep out of the `reserved` places.
 pub fn seat_bystanders(
   edit rng: Rng,
   weather: Weather,
@@ -32,6 +38,7 @@ pub fn seat_bystanders(
   rings: [Ring],
   house: House,
   things: [Thing],
+  reserved: [Rect],
 ) -> List<Point> {
   // The tight inner rings choose first, since they have the fewest places to offer.
   var offers = List<Cricket>()
@@ -54,6 +61,7 @@ pub fn seat_bystanders(
   for offer in offers {
     room = cricket_room(offer.at).grown(5)
     is_crowded = spills.any(spill => cricket_room(spill.at).grown(6).touches(room))
+      or reserved.any(place => place.touches(room))
       or seated.any(other => cricket_room(other.at).touches(room))
       or seated.any(other => other.rate == offer.rate and other.at.distance(offer.at) < spacing)
     if not is_crowded and has_room_for_cricket(offer.at, house, things) { seated.push(offer) }

@@ -70,8 +70,7 @@ fn whole_route(edit rng: Rng, puzzle: Puzzle) -> Exercise {
 fn filled_blanks(puzzle: Puzzle) -> Text {
   var entries = List<Text>()
   for index, stop in puzzle.stops {
-    rate = puzzle.weather.chirps_after(stop.spill.age)
-    entries.push("{stop_letter(index)}. {stop.kind.label}, {rate}")
+    entries.push("{stop_letter(index)}. {stop.kind.label}, {puzzle.middle_rate(index)}")
   }
 
   entries.chunks(blanks_per_row).map(row => row.join("; ")).join(";\n") + "."

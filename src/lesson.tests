@@ -1,22 +1,32 @@
-import ./cooling { Spill }
+import ./cooling { Spill, Weather }
 import ./geometry { Point }
+import ./house
 
 // An evening on a real house, with a trip that's written by hand.
 fn evening() -> Puzzle {
-  var made = puzzle.invent(1)
-  porch = made.house.decks[0].center()
-  yard = Point(480, 600)
-  made.household.counted = 65
-  made.weather.air_degrees = 55
-  made.stops = [
-    Stop { kind: :door, spill: Spill { at: porch, age: 14 } },
-    Stop { kind: :rake, spill: Spill { at: yard, age: 11 } },
-    Stop { kind: :skate, spill: Spill { at: porch, age: 8 } },
-    Stop { kind: :rake, spill: Spill { at: yard, age: 4 } },
-    Stop { kind: :hydrangea, spill: Spill { at: yard, age: 1 } },
-  ]
-
-  made
+  var rng = random.new(1)
+  home = house.build(edit rng)
+  porch = home.decks[0].center()
+  Puzzle {
+    seed: 1,
+    grade: :fourth,
+    household: household.Household { family: "Bixby", soup: "lentil", counted: 65 },
+    weather: Weather { air_degrees: 55, breeze: :east },
+    house: home,
+    things: Kind.all.map(kind => things.Thing { kind, at: porch }),
+    stops: [
+      Stop { kind: :door, spill: Spill { at: porch, age: 14 } },
+      Stop { kind: :rake, spill: Spill { at: Point(100, 600), age: 11 } },
+      Stop { kind: :skate, spill: Spill { at: Point(porch.x + 200, porch.y), age: 8 } },
+      Stop { kind: :rake, spill: Spill { at: Point(400, 600), age: 4 } },
+      Stop { kind: :hydrangea, spill: Spill { at: Point(700, 600), age: 1 } },
+    ],
+    stars: [none, none, none, none, none],
+    path: [],
+    arrowheads: [],
+    rings: [],
+    crickets: [],
+  }
 }
 
 test "the answers tell what happened" {

@@ -16,7 +16,10 @@ Options is cli.Cli { seed as "-s --seed N", out as "-o --out FILE" }
 fn main() -> u8 {
   options = cli.read<Options>("porch") catch e { return cli.report(e) }
   seed = options.seed else u32(Random.below(1 << 32))
-  svg = page.render(puzzle.invent(seed), if options.no_answers { :pupil } else { :teacher })
+  svg = page.render(
+    puzzle.invent(seed, :fourth),
+    if options.no_answers { :pupil } else { :teacher },
+  )
   io.save_or_print(options.out?.path(), add => add(svg)) catch e {
     return io.report(1, "porch: {e}")
   }

@@ -1,6 +1,8 @@
-test "the exercises and the answers stay in their places" (seed: u32) {
+import ./grade { Grade }
+
+test "the exercises and the answers stay in their places" (seed: u32, level: Grade) {
   set_time_limit(120s)
-  made = puzzle.invent(seed)
+  made = puzzle.invent(seed, level)
   exercises = lesson.exercises(made)
   expect questions(exercises, made.stops.size).y <= lesson_top + key.area.height()
   expect answer_text(exercises).y <= foot.height()
@@ -19,7 +21,7 @@ test "every opening fits above the map, whatever the family and the soup" {
 }
 
 test "at least four titles and four openings come up" {
-  made = puzzle.invent(1)
+  made = puzzle.invent(1, :fourth)
   headings = List.filled_by(30, seed => heading(Puzzle { ..made, seed: u32(seed) }).xml()).join("")
   expect openings.titles.count(title => headings.contains(title)) >= 4
   paragraphs = openings.paragraphs(made.household)

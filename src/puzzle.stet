@@ -5,15 +5,19 @@ import ./contours { Ring }
 import ./cooling { Breeze, Spill, Weather }
 import ./crickets { Cricket }
 import ./geometry { Point }
+import ./grade { Grade }
 import ./house { House }
 import ./household { Household, pick }
 import ./route
+import ./seating { Scene }
+import ./stars { Star }
 import ./things { Thing }
 import ./tracks
 import ./trip { Plot, Stop }
 
 pub data Puzzle {
   seed: u32,
+  grade: Grade,
   household: Household,
   weather: Weather,
   house: House,
@@ -24,17 +28,26 @@ pub data Puzzle {
   // One on each leg of the path.
   arrowheads: List<Arrow>,
   rings: List<Ring>,
-  // One in each spill, in the order of the stops, and then the bystanders.
+  // For each stop, its star witness if the spill is empty.
+  stars: List<Star?>,
+  // One for each spill, in the order of the stops, and then the bystanders.
   crickets: List<Cricket>,
 }
 
 pub fn Puzzle.spills(self) -> List<Spill> { trip.spills(@stops) }
 fn Puzzle.places(self) -> List<Point> { trip.places(@stops) }
 
-// Each spill has a cricket in it, and every cricket's rate is the model's for the place it sits.
+// The rate in the middle of spill k, whether or not a cricket is there.
+pub fn Puzzle.middle_rate(self, k: Size) -> Int {
+  @weather.chirps_at(@spills(), @stops[k].spill.at)
+}
+
+// Each spill has a cricket in it or a star witness, and every cricket's rate is the model's for the
+// place it sits.
 spec fn Puzzle.has_honest_crickets(self) -> Bool {
   @crickets.size >= @stops.size
-    and (every k in 0..@stops.size { @crickets[k].at == @stops[k].spill.at })
+    and @stars.size == @stops.size
+    and (every k in 0..@stops.size { @crickets[k].at == (@stars[k]?.at else @stops[k].spill.at) })
     and every cricket in @crickets { cricket.rate == @weather.chirps_at(@spills(), cricket.at) }
 }
 
@@ -45,32 +58,29 @@ spec fn Puzzle.has_plain_owners(self) -> Bool {
 }
 
 // Drafts puzzles until one works out.
-pub fn invent(seed: u32) -> Puzzle {
+pub fn invent(seed: u32, grade: Grade) -> Puzzle {
   claim things.has_the_usual_suspects(result.things)
   claim 6 <= result.stops.size <= 8
   claim contours.tell_patches_apart(result.rings, result.spills())
   claim result.has_plain_owners()
   claim result.has_honest_crickets()
   claim every later in 0..result.stops.size {
-    every earlier in 0..later {
-      result.crickets[earlier].rate + 4 <= result.crickets[later].rate
-    }
+    every earlier in 0..later { result.middle_rate(earlier) + 4 <= result.middle_rate(later) }
   }
 
   claim route.takes_in(result.path, result.places(), route.markers_at(result.places()))
   claim route.never_touches(result.path, result.house.barriers())
 
-  var rng = random.new(seed)
+  // Each grade gets its own evening, or an easier page would give away a harder one.
+  var rng = random.new(Int(seed) + (Int(grade) << 32))
 
   // The plot is kept from draft to draft, or most pages would get the one that's easiest to fit.
   plot = trip.choose_plot(edit rng)
   loop {
-    puzzle = draft(edit rng, seed, plot) else continue
+    puzzle = draft(edit rng, seed, grade, plot) else continue
     if not puzzle.is_fair() { continue }
     prove every later in 0..puzzle.stops.size {
-      every earlier in 0..later {
-        puzzle.crickets[earlier].rate + 4 <= puzzle.crickets[later].rate
-      }
+      every earlier in 0..later { puzzle.middle_rate(earlier) + 4 <= puzzle.middle_rate(later) }
     } by {
       cooling.ranking_gives_the_order(puzzle.weather, puzzle.spills(), earlier, later)
     }
@@ -85,7 +95,7 @@ fn Puzzle.is_fair(self) -> Bool {
     and route.is_clear(@path, @house.barriers())
 }
 
-fn draft(edit rng: Rng, seed: u32, plot: Plot) -> Puzzle? {
+fn draft(edit rng: Rng, seed: u32, grade: Grade, plot: Plot) -> Puzzle? {
   claim if result is some(puzzle) { puzzle.has_honest_crickets() }
   claim if result is some(puzzle) { things.has_the_usual_suspects(puzzle.things) }
   claim if result is some(puzzle) { 6 <= puzzle.stops.size <= 8 and puzzle.has_plain_owners() }
@@ -99,17 +109,25 @@ fn draft(edit rng: Rng, seed: u32, plot: Plot) -> Puzzle? {
   if home.has_side_steps() != plot.has_side_steps { return none }
   objects = try things.furnish(edit rng, home, [plot.revisited, plot.ending])
   stops = try trip.plan(edit rng, plot, weather, home, objects)
-  obstacles = home.barriers() + objects.map(thing => thing.footprint())
+  spills = trip.spills(stops)
+  footprints = objects.map(thing => thing.footprint())
+  scene = Scene { weather, spills, obstacles: home.drawn_parts() + footprints }
+  witnesses = scene.propose(edit rng, grade)
+  if not stars.are_fair(witnesses, grade, weather, spills) { return none }
+
+  obstacles = home.barriers() + footprints
   places = trip.places(stops)
   path = try route.through(places, obstacles, home.steps, tracks.lay(home, places))
   legs = route.legs(path, places)
   if route.is_knotted(legs, home.steps) { return none }
   arrowheads = try arrows.along(legs, route.markers_at(places) + home.drawn_parts())
-  spills = trip.spills(stops)
+
   rings = contours.trace(weather, spills)
-  bystanders = crickets.seat_bystanders(edit rng, weather, spills, rings, home, objects)
+  reserved = seating.rooms(witnesses)
+  bystanders = crickets.seat_bystanders(edit rng, weather, spills, rings, home, objects, reserved)
   Puzzle {
     seed,
+    grade,
     household: family,
     weather,
     house: home,
@@ -118,6 +136,7 @@ fn draft(edit rng: Rng, seed: u32, plot: Plot) -> Puzzle? {
     path,
     arrowheads,
     rings,
-    crickets: crickets.listen(weather, spills, bystanders),
+    stars: witnesses,
+    crickets: crickets.listen(weather, spills, witnesses, bystanders),
   }
 }

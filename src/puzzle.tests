@@ -1,8 +1,11 @@
+import ./working
+
 test "Father starts at the door, visits one thing twice, and ends somewhere that holds him" (
   seed: u32,
+  level: Grade,
 ) {
   set_time_limit(120s)
-  puzzle = invent(seed)
+  puzzle = invent(seed, level)
   stops = puzzle.stops
   kinds = stops.map(stop => stop.kind)
   expect 6 <= stops.size <= 8
@@ -17,13 +20,13 @@ test "Father starts at the door, visits one thing twice, and ends somewhere that
 
 test "every shape of house comes up, and every thing gets its turn" {
   set_time_limit(120s)
-  puzzles = List.filled_by(100, seed => invent(u32(seed)))
-  expect puzzles.count(puzzle => puzzle.house.wing is not none) >= 15
-  expect puzzles.count(puzzle => puzzle.house.decks.size == 2) >= 15
-  expect puzzles.count(puzzle => puzzle.house.has_side_steps()) >= 10
-  expect Set.of(puzzles.map(puzzle => puzzle.house.decks[0])).size == 100
+  puzzles = List.filled_by(160, seed => invent(u32(seed), :fourth))
+  expect puzzles.count(puzzle => puzzle.house.wing is not none) >= 24
+  expect puzzles.count(puzzle => puzzle.house.decks.size == 2) >= 24
+  expect puzzles.count(puzzle => puzzle.house.has_side_steps()) >= 16
+  expect Set.of(puzzles.map(puzzle => puzzle.house.decks[0])).size == 160
   for ending in trip.final_resting_places {
-    expect 5 <= puzzles.count(puzzle => puzzle.stops.last()?.kind == ending) <= 45
+    expect 8 <= puzzles.count(puzzle => puzzle.stops.last()?.kind == ending) <= 72
   }
 
   for kind in things.Kind.all {
@@ -33,9 +36,10 @@ test "every shape of house comes up, and every thing gets its turn" {
 
 test "the route starts at the first spill, takes in the rest in order, and ends at the last" (
   seed: u32,
+  level: Grade,
 ) {
   set_time_limit(120s)
-  puzzle = invent(seed)
+  puzzle = invent(seed, level)
   places = puzzle.stops.map(stop => stop.spill.at)
   var reached = 0
   for point in puzzle.path {
@@ -47,13 +51,13 @@ test "the route starts at the first spill, takes in the rest in order, and ends 
 }
 
 test "a short cut through the railing isn't fair" {
-  var puzzle = invent(1)
+  var puzzle = invent(1, :fourth)
   puzzle.path.push(puzzle.house.railings[0].center())
   expect not puzzle.is_fair()
 }
 
 test "a false patch, a spill with no ring, or a tie isn't fair" {
-  puzzle = invent(1)
+  puzzle = invent(1, :fourth)
   expect puzzle.is_fair()
 
   on_the_roof = Ring { rate: 99, points: [Point(4000, 0), Point(4100, 0), Point(4050, 100)] }
@@ -67,9 +71,10 @@ test "a false patch, a spill with no ring, or a tie isn't fair" {
 
 test "no cricket hides another or a thing, and each bystander labels a line or the night" (
   seed: u32,
+  level: Grade,
 ) {
   set_time_limit(120s)
-  puzzle = invent(seed)
+  puzzle = invent(seed, level)
   taken = puzzle.house.barriers() + puzzle.things.map(thing => thing.footprint())
   for index, cricket in puzzle.crickets {
     room = trip.cricket_room(cricket.at)
@@ -89,9 +94,23 @@ test "no cricket hides another or a thing, and each bystander labels a line or t
 }
 
 test "a disc on the answer map isn't on a railing or the frame" {
-  puzzle = invent(each(9, 13))
+  puzzle = invent(each(9, 13), :fourth)
   for marker in route.markers_at(puzzle.places()) {
     expect not puzzle.house.railings.any(railing => railing.touches(marker))
     expect geometry.map_area.encloses(marker)
+  }
+}
+
+test "each grade has its empty spills, and their clues give the true minutes" {
+  set_time_limit(120s)
+  (level, fewest, most) = each((Grade.fourth, 0, 0), (Grade.fifth, 2, 3), (Grade.sixth, 3, 4))
+  puzzle = invent(each(0, 4294967295), level)
+  witnesses = puzzle.stars.filter_map(star => star)
+  expect fewest <= witnesses.size <= most and puzzle.stars[0] is none
+  expect witnesses.any(star => star.other is not none) == (level == :sixth)
+  for star in witnesses {
+    clue = star.clue(puzzle.weather, puzzle.spills())
+    rate = clue.worked_back(puzzle.weather, clue.borrowed(puzzle.weather, :nearest))
+    expect working.nearest_bar(puzzle.weather, rate) == puzzle.stops[star.own.spill].spill.age
   }
 }
