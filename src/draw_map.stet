@@ -4,6 +4,7 @@ import ./arrows { Arrow }
 import ./contours { Ring }
 import ./crickets { Cricket }
 import ./draw_house
+import ./draw_stars
 import ./geometry { Point, map_area }
 import ./house { House }
 import ./ink
@@ -24,6 +25,7 @@ pub fn figure(puzzle: Puzzle) -> Html {
     draw_house.front(puzzle.house),
     Html.join(puzzle.things.map(thing => labeled_thing(thing))),
     steps_label(puzzle.house),
+    empty_spills(puzzle),
     chorus(puzzle),
   ]
 
@@ -84,18 +86,13 @@ fn drawing(thing: Thing) -> Html {
 fn labeled_thing(thing: Thing) -> Html {
   area = thing.footprint()
   baseline = if thing.kind == :door { area.top - 5 } else { area.bottom - 5 }
-  label = haloed(typeset.line(thing.kind.label, Point(thing.at.x, baseline), label_style))
+  label = ink.haloed(typeset.line(thing.kind.label, Point(thing.at.x, baseline), label_style))
   ink.group("thing", "{ink.fill(area, "none")}{drawing(thing)}{label}")
 }
 
 fn steps_label(house: House) -> Html {
   middle = house.steps.center()
-  haloed(typeset.line("steps", Point(middle.x, middle.y + 4), label_style))
-}
-
-// Clears a little paper around lettering, so that it can be read over lines.
-fn haloed(text: Html) -> Html {
-  "<g stroke=\"{ink.cream}\" stroke-width=\"3\" paint-order=\"stroke\">{text}</g>\n"
+  ink.haloed(typeset.line("steps", Point(middle.x, middle.y + 4), label_style))
 }
 
 // The coolest rings come first, so each tint is laid over the one around it.
@@ -115,16 +112,33 @@ fn ring_path(ring: Ring) -> Text {
   "M{points.join("L")}z"
 }
 
-// The crickets are written from the top of the map down, so the file doesn't give away the order.
-fn chorus(puzzle: Puzzle) -> Html {
-  in_reading_order = puzzle.crickets.sorted_by(cricket => (cricket.at.y, cricket.at.x))
-  Html.join(in_reading_order.map(cricket => {
-    is_in_spill = puzzle.stops.any(stop => stop.spill.at == cricket.at)
-    labeled_cricket(cricket, is_in_spill, puzzle.weather.night_chirps())
+// Marks are written from the top of the map down, so the file doesn't give away the order.
+fn empty_spills(puzzle: Puzzle) -> Html {
+  in_reading_order = puzzle.stars.filter_map(star => star).sorted_by(star => (star.at.y, star.at.x))
+  Html.join(in_reading_order.flat_map(star => {
+    splash = draw_stars.splash(puzzle.stops[star.own.spill].spill.at)
+    star.shares().map(share => draw_stars.share(share)) + [ink.group("splash", splash)]
   }))
 }
 
-fn labeled_cricket(cricket: Cricket, is_in_spill: Bool, night_chirps: Int) -> Html {
+// So are the crickets.
+fn chorus(puzzle: Puzzle) -> Html {
+  in_reading_order = puzzle.crickets.sorted_by(cricket => (cricket.at.y, cricket.at.x))
+  Html.join(in_reading_order.map(cricket => {
+    at = cricket.at
+    body = ink.picture(if at.x % 2 == 0 { "cricket" } else { "cricket-west" }, at)
+    label = if puzzle.stars.any(star => star?.at == at) {
+      ink.group("badge", draw_stars.badge(at, cricket.rate))
+    } else {
+      is_in_spill = puzzle.stops.any(stop => stop.spill.at == at)
+      number_and_mood(cricket, is_in_spill, puzzle.weather.night_chirps())
+    }
+
+    ink.group("cricket", "{body}{label}")
+  }))
+}
+
+fn number_and_mood(cricket: Cricket, is_in_spill: Bool, night_chirps: Int) -> Html {
   at = cricket.at
   style = Style {
     face: if is_in_spill { :bold } else { :roman },
@@ -132,13 +146,10 @@ fn labeled_cricket(cricket: Cricket, is_in_spill: Bool, night_chirps: Int) -> Ht
     anchor: :middle,
   }
 
-  var parts: List<Html> = [
-    ink.picture(if at.x % 2 == 0 { "cricket" } else { "cricket-west" }, at),
-    haloed(typeset.line("{cricket.rate}", Point(at.x, at.y - 9), style)),
-  ]
+  var parts: List<Html> = [ink.haloed(typeset.line("{cricket.rate}", Point(at.x, at.y - 9), style))]
 
   excitement = cricket.rate - night_chirps
   if excitement == 0 or (is_in_spill and excitement < 40) { parts.push(ink.picture("drowsy", at)) }
   if is_in_spill and excitement > 100 { parts.push(ink.picture("shrill", at)) }
-  ink.group("cricket", Html.join(parts))
+  Html.join(parts)
 }

@@ -70,3 +70,8 @@ pub fn group(class: Str, content: Html) -> Html { "<g class=\"{class}\">\n{conte
 pub fn moved(to: Point, content: Html) -> Html {
   "<g transform=\"translate({to.x} {to.y})\">\n{content}</g>\n"
 }
+
+// Clears a little paper around lettering, so that it can be read over lines.
+pub fn haloed(text: Html) -> Html {
+  "<g stroke=\"{cream}\" stroke-width=\"3\" paint-order=\"stroke\">{text}</g>\n"
+}
