@@ -128,7 +128,7 @@ fn chorus(puzzle: Puzzle) -> Html {
     at = cricket.at
     body = ink.picture(if at.x % 2 == 0 { "cricket" } else { "cricket-west" }, at)
     label = if puzzle.stars.any(star => star?.at == at) {
-      ink.group("badge", draw_stars.badge(at, cricket.rate))
+      ink.group("badge", draw_stars.badge(at, "{cricket.rate}"))
     } else {
       is_in_spill = puzzle.stops.any(stop => stop.spill.at == at)
       number_and_mood(cricket, is_in_spill, puzzle.weather.night_chirps())

@@ -20,7 +20,7 @@ pub fn star(at: Point) -> Html {
 }
 
 // A star witness at this place wears its number on a badge.
-pub fn badge(at: Point, rate: Int) -> Html {
+pub fn badge(at: Point, number: Str) -> Html {
   Html.join([
     ink.shape(
       "M{at.x - 18} {at.y - 25}h36q4 0 4 4v8q0 4-4 4h-36q-4 0-4-4v-8q0-4 4-4z",
@@ -28,7 +28,7 @@ pub fn badge(at: Point, rate: Int) -> Html {
       1.2,
     ),
     star(Point(at.x - 13, at.y - 17)),
-    typeset.line("{rate}", Point(at.x + 7, at.y - 12), Style { size: 15, anchor: :middle }),
+    typeset.line(number, Point(at.x + 7, at.y - 12), Style { size: 15, anchor: :middle }),
   ])
 }
 

@@ -2,39 +2,88 @@
 import markup
 import ./contours
 import ./cooling { Weather, chirps_per_degree, fresh_degrees, max_age }
+import ./draw_stars
 import ./geometry { Point, Rect, units_per_foot }
+import ./grade { Grade }
 import ./ink
 import ./typeset { Column, Style }
+import ./working { Clue, Neighbor }
 
-pub const area = Rect { left: 0, top: 0, right: 470, bottom: 470 }
+pub const width = 470
 const inset = 16
 const small = Style { size: 14 }
 const centered = Style { size: 13, anchor: :middle }
 
-pub fn draw(weather: Weather) -> Html {
-  var text = Column { left: inset, measure: area.width() - 2 * inset, y: 136 }
-  for index, law in laws(weather) { text.numbered(index + 1, law, Style { size: 15 }) }
+// The examples are about a spill of this age. No page has one, since its latest spill is a minute
+// old and the one before is at least two minutes older.
+pub const example_age = 2
+
+// The harder grades have more symbols and more laws.
+pub table height(grade: Grade) -> Int {
+  :fourth => 470
+  :fifth  => 620
+  :sixth  => 680
+}
+
+pub fn draw(weather: Weather, grade: Grade) -> Html {
+  area = Rect(0, 0, width, height(grade))
+  (more_symbols, drop) = if grade == :fourth { (Html.join([]), 0) } else { (star_symbols(), 70) }
+  var text = Column { left: inset, measure: width - 2 * inset, y: 136 + drop }
+  for index, law in laws(weather, grade) + methods(weather, grade) {
+    text.numbered(index + 1, law, Style { size: 15 })
+  }
+
   Html.join([
     ink.outline(area, ink.cream, 2.0),
     ink.outline(Rect(0, 0, area.right, 28), ink.mustard, 2.0),
     typeset.line("KEY", Point(inset, 20), Style { face: :heading, size: 16 }),
     symbols(),
-    tint_strip(weather),
-    breeze_and_scale(weather),
+    more_symbols,
+    tint_strip(weather, 92 + drop),
+    breeze_and_scale(weather, 92 + drop),
     text.content,
-    ink.group("chart", cooling_chart(weather)),
+    ink.group("chart", cooling_chart(weather, area)),
   ])
 }
 
-fn laws(weather: Weather) -> List<Text> {
+fn laws(weather: Weather, grade: Grade) -> List<Text> {
+  moral = if grade == :fourth {
+    "So the oldest spill has the drowsiest cricket, and the latest has the shrillest."
+  } else {
+    "So the oldest spill has the slowest rate in its middle, and the latest has the fastest."
+  }
+
   [
     "The air is {weather.air_degrees}° F., and a cricket in it chirps {weather.night_chirps()} "
       + "times a minute. Each degree of extra warmth adds {chirps_per_degree} chirps (Dolbear’s law).",
     "A fresh spill warms its spot by {fresh_degrees}°. Each minute it loses one tenth of the warmth it "
-      + "has left (Newton’s law). So the oldest spill has the drowsiest cricket, and the latest has the shrillest.",
+      + "has left (Newton’s law). {moral}",
     "Warmth reaches 9 feet downwind of a spill and 6 feet upwind, fading to a quarter at half way. "
       + "Where patches overlap, it adds up. Each spill is the fault of the nearest object.",
   ]
+}
+
+fn methods(weather: Weather, grade: Grade) -> List<Text> {
+  if grade == :fourth { return [] }
+  night = weather.night_chirps()
+  middle = weather.chirps_after(example_age)
+  example = Clue { reading: night + (middle - night) / 3, parts: 3 }
+  var steps: List<Text> = [
+    "For an empty spill, subtract {night} from its star witness. Multiply by the bottom number of "
+      + "the share, add the {night} back, and take the chart’s nearest bar. On some other porch, a "
+      + "witness with a share of 1/{example.parts} reads {example.reading}. So {example.written_out(weather)}",
+  ]
+
+  if grade.has_subtraction {
+    neighbor = Neighbor { heavy: middle, parts: 10 }
+    steps.push(
+      "A star witness with a second line, to a heavy number, has been influenced. Subtract that "
+        + "spill’s share too, before you multiply. For 1/{neighbor.parts} of a heavy {middle}, you would "
+        + "subtract {neighbor.written_out(weather)}."
+    )
+  }
+
+  steps
 }
 
 // The sample cricket has no number, so that nobody ranks it.
@@ -47,27 +96,42 @@ fn symbols() -> Html {
   ])
 }
 
+fn star_symbols() -> Html {
+  Html.join([
+    draw_stars.splash(Point(34, 95)),
+    typeset.line("Empty spill. The cricket has left the scene.", Point(64, 99), small),
+    draw_stars.badge(Point(36, 135), "?"),
+    typeset.line("Star witness, who stayed near enough to testify.", Point(64, 122), small),
+    ink.stroke("M18 141h34", ink.brown, 1.6),
+    typeset.line(
+      "Straight line, with the share of a spill’s warmth that the star gets.",
+      Point(64, 145),
+      small,
+    ),
+  ])
+}
+
 // Each rate is written at the line between two tints.
-fn tint_strip(weather: Weather) -> Html {
+fn tint_strip(weather: Weather, top: Int) -> Html {
   step = 42
-  var parts: List<Html> = [ink.outline(Rect(inset, 92, inset + step, 108), ink.lawn, 1.1)]
+  var parts: List<Html> = [ink.outline(Rect(inset, top, inset + step, top + 16), ink.lawn, 1.1)]
   for index, rate in contours.rates(weather) {
     left = inset + step * (index + 1)
-    parts.push(ink.outline(Rect(left, 92, left + step, 108), ink.tints[index], 1.1))
-    parts.push(typeset.line("{rate}", Point(left, 123), centered))
+    parts.push(ink.outline(Rect(left, top, left + step, top + 16), ink.tints[index], 1.1))
+    parts.push(typeset.line("{rate}", Point(left, top + 31), centered))
   }
 
   ink.group("tints", Html.join(parts))
 }
 
-fn breeze_and_scale(weather: Weather) -> Html {
+fn breeze_and_scale(weather: Weather, top: Int) -> Html {
   heading = F64(weather.breeze.dy).atan2(F64(weather.breeze.dx)).to_degrees().round()
-  bar = Rect(area.right - inset - 5 * units_per_foot, 101, area.right - inset, 108)
+  bar = Rect(width - inset - 5 * units_per_foot, top + 9, width - inset, top + 16)
   arrow = ink.shape("M-13-2.5h14v-5l13 7.5l-13 7.5v-5h-14z", ink.avocado, 1.0)
   scale = [
     ink.outline(bar, ink.tan, 1.1),
     ink.stroke(ink.columns(bar, units_per_foot), ink.brown, 1.1),
-    typeset.line("5 feet", Point(bar.center().x, 123), centered),
+    typeset.line("5 feet", Point(bar.center().x, top + 31), centered),
   ]
 
   Html.join([
@@ -78,7 +142,7 @@ fn breeze_and_scale(weather: Weather) -> Html {
 }
 
 // A bar for each minute, with its rate on top, so a cricket can be turned into a time.
-fn cooling_chart(weather: Weather) -> Html {
+fn cooling_chart(weather: Weather, area: Rect) -> Html {
   floor = area.bottom - 42
   var parts = List<Html>()
   for age in 1..=max_age {

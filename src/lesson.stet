@@ -15,9 +15,9 @@ pub const blanks_per_row = 4
 pub fn exercises(puzzle: Puzzle) -> List<Exercise> {
   var rng = random.stream(puzzle.seed, 1)
   (question, answer) = pick(edit rng, mishaps.discussions)
-  [
-    whole_route(edit rng, puzzle),
-    why_twice(edit rng, puzzle),
+  var set: List<Exercise> = [whole_route(edit rng, puzzle), why_twice(edit rng, puzzle)]
+  if puzzle.grade != :fourth { set.push(missing_rates(puzzle)) }
+  set + [
     if rng.chance(0.5) { what_time(edit rng, puzzle) } else { how_long(puzzle) },
     if rng.chance(0.5) { blame(edit rng, puzzle) } else { testimony(edit rng, puzzle) },
     if rng.chance(0.5) { use_of_steps(puzzle) } else { whereabouts(puzzle) },
@@ -82,6 +82,20 @@ fn why_twice(edit rng: Rng, puzzle: Puzzle) -> Exercise {
     question: "Why did Father visit the {puzzle.stops[again].kind.label} twice? (Hint: where had he just been?)",
     answer: "The first time, {pick(edit rng, mishaps.first_excuses)}. "
       + "The second time, he was {mishaps.aftermath(puzzle.stops[again - 1].kind)}.",
+  }
+}
+
+fn missing_rates(puzzle: Puzzle) -> Exercise {
+  workings = puzzle.stars.filter_map(star => star).map(star => {
+    k = star.own.spill
+    clue = star.clue(puzzle.weather, puzzle.spills())
+    "{stop_letter(k)}. {puzzle.stops[k].kind.label}: {clue.written_out(puzzle.weather)}"
+  })
+
+  Exercise {
+    question: "The crickets have left {workings.size} of the spills. Work out the missing rates, which "
+      + "you need for exercise 1. Do not blame the crickets.",
+    answer: workings.join("\n"),
   }
 }
 
@@ -153,8 +167,9 @@ fn use_of_steps(puzzle: Puzzle) -> Exercise {
 
 fn whereabouts(puzzle: Puzzle) -> Exercise {
   last = puzzle.stops[puzzle.stops.size - 1]
+  verb = if puzzle.stars[puzzle.stops.size - 1] is none { "is" } else { "would be" }
   Exercise {
     question: "Father is wanted on the telephone. Where should we look for him?",
-    answer: "Try the {last.kind.label}, where the cricket is shrillest. Take a message.",
+    answer: "Try the {last.kind.label}, where the cricket {verb} shrillest. Take a message.",
   }
 }

@@ -1,6 +1,7 @@
 import ./cooling { Spill, Weather }
 import ./geometry { Point }
 import ./house
+import ./stars { Share, Star }
 
 // An evening on a real house, with a trip that's written by hand.
 fn evening() -> Puzzle {
@@ -75,4 +76,23 @@ test "answer 2 names where Father had just been, whatever it was" {
     made.stops[3].kind = revisited
     expect why_twice(edit rng, made).answer.contains(kind.label)
   }
+}
+
+test "at the harder grades, exercise 3 asks for the missing rates" {
+  var made = evening()
+  expect exercises(made).size == 6
+
+  at = Point(790, 600)
+  made.grade = :fifth
+  made.stars[4] = Star {
+    at,
+    own: Share { spill: 4, parts: 4, from: at, to: at, label: at },
+    other: none,
+  }
+
+  expect exercises(made).size == 7
+  expect exercises(made)[2].answer
+    == "e. hydrangea: 96 − 60 = 36, and 60 + 4 × 36 = 204. The nearest bar is 204, or 1 minute."
+  expect exercises(made)[0].answer.contains("e. hydrangea, 204.")
+  expect whereabouts(made).answer.contains("where the cricket would be shrillest")
 }

@@ -3,6 +3,7 @@ import markup
 import random
 import ./draw_map
 import ./geometry { Point, Rect, map_area }
+import ./grade { Grade }
 import ./household { pick }
 import ./ink
 import ./key
@@ -13,33 +14,46 @@ import ./trip
 import ./typeset { Column, Style }
 
 const art: Html = embed "art.svg"
-const sheet = Rect { left: 0, top: 0, right: 1100, bottom: 1730 }
+const page_width = 1100
 const margin = 70
 const map_top = 212
 const lesson_top = 940
-const foot = Rect { left: margin, top: 1436, right: sheet.right - margin, bottom: 1704 }
 const solution_percent = 37
 const opening_style = Style { size: 18 }
 
-// At its own size the page is 18 inches tall, and a browser would print it in pieces.
+// At its own size the page is at least 18 inches tall, and a browser would print it in pieces.
 const fit_to_paper: Html = `<style>@media print { :root { width: 100vw; height: 100vh } }</style>`
 
 // The two editions differ only at the foot of the page.
 pub type Edition = teacher | pupil
 
+// The harder grades need more room at the foot, for their working.
+table foot_height(grade: Grade) -> Int {
+  :fourth => 268
+  :fifth  => 320
+  :sixth  => 368
+}
+
+fn foot_area(grade: Grade) -> Rect {
+  top = lesson_top + key.height(grade) + 26
+  Rect(margin, top, page_width - margin, top + foot_height(grade))
+}
+
 pub fn render(puzzle: Puzzle, edition: Edition) -> Text {
   exercises = lesson.exercises(puzzle)
+  foot = foot_area(puzzle.grade)
+  sheet = Rect(0, 0, page_width, foot.bottom + 26)
   parts = [
     ink.fill(sheet, ink.paper),
     heading(puzzle),
     ink.group("map", ink.moved(Point(margin, map_top), draw_map.figure(puzzle))),
     caption(puzzle),
-    ink.group("key", ink.moved(Point(margin, lesson_top), key.draw(puzzle.weather))),
+    ink.group("key", ink.moved(Point(margin, lesson_top), key.draw(puzzle.weather, puzzle.grade))),
     ink.group("exercises", questions(exercises, puzzle.stops.size).content),
     ink.stroke("M{foot.left} {foot.top - 12}H{foot.right}", ink.avocado, 1.0),
     match edition {
-      :teacher => answers(exercises, puzzle)
-      :pupil => room_for_working()
+      :teacher => answers(exercises, puzzle, foot)
+      :pupil => room_for_working(foot)
     },
   ]
 
@@ -57,15 +71,15 @@ pub fn render(puzzle: Puzzle, edition: Edition) -> Text {
 }
 
 fn heading(puzzle: Puzzle) -> Html {
-  right = sheet.right - margin
+  right = page_width - margin
   banner = Style { face: :heading, size: 15, color: ink.cream }
   var rng = random.stream(puzzle.seed, 2)
   title = pick(edit rng, openings.titles)
   var introduction = Column { left: margin, measure: map_area.width(), y: 128 }
   introduction.paragraph(pick(edit rng, openings.paragraphs(puzzle.household)), opening_style)
   Html.join([
-    ink.fill(Rect(0, 30, sheet.right, 62), ink.avocado),
-    ink.fill(Rect(0, 62, sheet.right, 68), ink.mustard),
+    ink.fill(Rect(0, 30, page_width, 62), ink.avocado),
+    ink.fill(Rect(0, 62, page_width, 68), ink.mustard),
     typeset.line("UNIT FOUR · HEAT IN THE HOME", Point(margin, 52), banner),
     typeset.line("SCIENCE ALL AROUND US", Point(right, 52), Style { ..banner, anchor: :end }),
     typeset.line(title, Point(margin, 116), Style { face: :heading, size: 36 }),
@@ -84,8 +98,8 @@ fn caption(puzzle: Puzzle) -> Html {
 }
 
 fn questions(exercises: [Exercise], stop_count: Int) -> Column {
-  left = margin + key.area.width() + 30
-  right = sheet.right - margin
+  left = margin + key.width + 30
+  right = page_width - margin
   var column = Column { left, measure: right - left, y: lesson_top + 34 }
   title = Style { face: :heading, size: 18, color: ink.avocado }
   column.content.add(typeset.line("THINGS TO FIND OUT", Point(left, lesson_top + 20), title))
@@ -113,7 +127,7 @@ fn add_blanks(edit column: Column, count: Int) {
   column.y += 10
 }
 
-fn room_for_working() -> Html {
+fn room_for_working(foot: Rect) -> Html {
   y = foot.top + 26
   date_left = foot.right - 300
   work = Rect { ..foot, top: y + 20 }
@@ -131,7 +145,7 @@ fn room_for_working() -> Html {
 }
 
 // The answers are laid out the right way up, and then turned about their far corner.
-fn answers(exercises: [Exercise], puzzle: Puzzle) -> Html {
+fn answers(exercises: [Exercise], puzzle: Puzzle, foot: Rect) -> Html {
   scale = F64(solution_percent) / 100.0
   """
     <g class="answers" transform="translate({foot.right} {foot.bottom}) rotate(180)">
@@ -143,7 +157,7 @@ fn answers(exercises: [Exercise], puzzle: Puzzle) -> Html {
 
 fn answer_text(exercises: [Exercise]) -> Column {
   left = map_area.width() * solution_percent / 100 + 20
-  var column = Column { left, measure: foot.width() - left, y: 16 }
+  var column = Column { left, measure: map_area.width() - left, y: 16 }
   title = Style { face: :heading, size: 12, color: ink.avocado }
   column.content.add(typeset.line("ANSWERS. DO NOT SHOW FATHER.", Point(left, 10), title))
   for index, exercise in exercises {

@@ -4,8 +4,8 @@ test "the exercises and the answers stay in their places" (seed: u32, level: Gra
   set_time_limit(120s)
   made = puzzle.invent(seed, level)
   exercises = lesson.exercises(made)
-  expect questions(exercises, made.stops.size).y <= lesson_top + key.area.height()
-  expect answer_text(exercises).y <= foot.height()
+  expect questions(exercises, made.stops.size).y <= lesson_top + key.height(level)
+  expect answer_text(exercises).y <= foot_height(level)
 }
 
 test "every opening fits above the map, whatever the family and the soup" {

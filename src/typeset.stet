@@ -38,13 +38,18 @@ const heading_widths: List<Int> = [
   611, 611, 389, 556, 333, 611, 556, 778, 556, 556, 500, 389, 280, 389, 584,
 ]
 
-// Outside ASCII the book uses only curly quotes, a dot and the degree sign, all about this wide.
-const other_width = 400
+// Outside ASCII the book uses only signs of arithmetic, curly quotes, a dot and the degree sign.
+fn other_width(letter: Char) -> Int {
+  if letter is '−' | '×' | '÷' { 564 } else { 400 }
+}
 
 pub fn width(text: Str, size: Int, face: Face = :roman) -> Int {
   widths = if face == :heading { heading_widths[..] } else { serif_widths[..] }
   var total = 0
-  for letter in text.chars { total += widths.get(Int(letter) - 32) else other_width }
+  for letter in text.chars {
+    total += widths.get(Int(letter) - 32) else other_width(letter)
+  }
+
   (total * size).ceil_div(1000)
 }
 

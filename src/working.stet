@@ -52,3 +52,26 @@ pub fn Clue.is_fair(self, weather: Weather, age: Age) -> Bool {
     and (@neighbor is none
       or (nearest_bar(weather, @worked_back(weather, 0)) is some(hasty) and hasty != age))
 }
+
+pub fn Neighbor.written_out(self, weather: Weather) -> Text {
+  is_exact = @chirps(weather, :down) == @chirps(weather, :up)
+  verb = if is_exact { "=" } else { "is about" }
+  "({@heavy} − {weather.night_chirps()}) ÷ {@parts} {verb} {@chirps(weather, :nearest)}"
+}
+
+// The working for a fair clue, as the book prints it.
+pub fn Clue.written_out(self, weather: Weather) -> Text {
+  night = weather.night_chirps()
+  subtracted = @borrowed(weather, :nearest)
+  own = @reading - night - subtracted
+  rate = @worked_back(weather, subtracted)
+  age = nearest_bar(weather, rate) else panic("a fair clue has no tie")
+  subtraction: Text = if @neighbor is some(neighbor) {
+    "{neighbor.written_out(weather)}, then {@reading} − {night} − {subtracted}"
+  } else {
+    "{@reading} − {night}"
+  }
+
+  "{subtraction} = {own}, and {night} + {@parts} × {own} = {rate}. "
+    + "The nearest bar is {weather.chirps_after(age)}, or {age.with_noun("minute", "minutes")}."
+}

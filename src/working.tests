@@ -35,3 +35,14 @@ test "a clue isn't fair if rounding matters, or if the neighbor doesn't" {
   faint = Clue { reading: 135, parts: 2, neighbor: Neighbor { heavy: 90, parts: 10 } }
   expect faint.worked_back(evening, 3) == 204 and not faint.is_fair(evening, 1)
 }
+
+test "the working is written out, and says when it has rounded" {
+  expect Clue { reading: 89, parts: 4 }.written_out(evening)
+    == "89 − 60 = 29, and 60 + 4 × 29 = 176. The nearest bar is 177, or 3 minutes."
+  expect Clue { reading: 99, parts: 3, neighbor: Neighbor { heavy: 204, parts: 9 } }.written_out(
+    evening
+  )
+    == "(204 − 60) ÷ 9 = 16, then 99 − 60 − 16 = 23, and 60 + 3 × 23 = 129. "
+      + "The nearest bar is 129, or 8 minutes."
+  expect Neighbor { heavy: 204, parts: 7 }.written_out(evening) == "(204 − 60) ÷ 7 is about 21"
+}
