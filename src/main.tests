@@ -31,9 +31,27 @@ test "a bad seed, or a file that can't be saved, is reported" with scenarios {
 
 test "the pupil's copy is the same down to the foot, and has no answers" with scenarios {
   with_tool(() => {
-    (puzzle, answers) = run_command("--seed 9").stdout.cut_text(`<g class="answers"`)
-    pupils = run_command("--seed 9 --no-answers").stdout
+    options = each("--seed 9", "--seed 9 --grade 6")
+    (puzzle, answers) = run_command(options).stdout.cut_text(`<g class="answers"`)
+    pupils = run_command("{options} --no-answers").stdout
     expect answers is not none and pupils.starts_with(puzzle + `<g class="worksheet">`)
     expect not ["ANSWERS", "answers", "trajectory", `"stop"`].any(word => pupils.contains(word))
+  })
+}
+
+test "the default is grade 4, which has no splash or share" with scenarios {
+  with_tool(() => {
+    printed = run_command("--seed 9").stdout
+    expect run_command("--seed 9 --grade 4").stdout == printed
+    expect printed.contains("(Case 9, grade 4.)")
+    expect not ["splash", "share", "tar witness", ">1/"].any(word => printed.contains(word))
+  })
+}
+
+test "a grade that isn't 4, 5 or 6 is a wrong option" with scenarios {
+  with_tool(() => {
+    refused = run_command("--grade {each("3", "7", "hard")}{each("", " -o page.svg")}")
+    expect refused.exit_code == 2 and refused.stdout == "" and refused.stderr.contains("--grade")
+    expect read_file("page.svg") is none
   })
 }

@@ -59,7 +59,7 @@ pub fn render(puzzle: Puzzle, edition: Edition) -> Text {
 
   document: Html = """
     <svg xmlns="http://www.w3.org/2000/svg" viewBox="0 0 {sheet.right} {sheet.bottom}" width="{sheet.right}" height="{sheet.bottom}" stroke-linejoin="round" stroke-linecap="round">
-    <title>Figure 9. The Porch (case {puzzle.seed})</title>
+    <title>Figure 9. The Porch (case {puzzle.seed}, grade {puzzle.grade.number})</title>
     {fit_to_paper}
     <defs>
     <clipPath id="frame">{ink.fill(map_area, "none")}</clipPath>
@@ -90,10 +90,11 @@ fn heading(puzzle: Puzzle) -> Html {
 fn caption(puzzle: Puzzle) -> Html {
   y = map_top + map_area.height() + 26
   text = "Cricket chirps per minute at the {puzzle.household.family} residence, "
-    + "{puzzle.household.clock(0)} p.m. Father is not shown. (Case {puzzle.seed}.)"
+    + "{puzzle.household.clock(0)} p.m. Father is not shown. "
+    + "(Case {puzzle.seed}, grade {puzzle.grade.number}.)"
   Html.join([
     typeset.line("Figure 9. The Porch.", Point(margin, y), Style { face: :heading, size: 17 }),
-    typeset.line(text, Point(margin + 184, y), Style { face: :italic, size: 17 }),
+    typeset.line(text, Point(margin + 184, y), Style { face: :italic, size: 16 }),
   ])
 }
 
