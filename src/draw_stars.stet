@@ -7,11 +7,12 @@ import ./stars { Share }
 import ./typeset { Style }
 
 pub fn splash(at: Point) -> Html {
-  blot = "q0-5 3-5t2 5q4-4 6-2t-2 5q5 0 5 2.5t-5 2.5q3 4 1 5.5t-5-2.5q-1 4-3.5 4t-1.5-5q-4 3-5.5 1t2.5-5q-4-1-3.5-3.5t6.5-2.5z"
-  ink.shape("M{at.x - 3} {at.y - 5}{blot}", ink.avocado, 1.2)
+  puddle = "M-3-6q2-4 4-2t3 3q5 0 4 3t2 4q0 2-4 2t-4 4q-2 3-4-1t-4-3q-5 0-4-3t3-3t4-4z"
+  drops = "M7-10q3-1 3 1t-4 2zM-9-10q2 0 2 3q-4 0-3-2zM8 7q3 1 2 3q-3 1-2-3zM-7 7q0 4-3 3q0-3 3-3z"
+  ink.moved(at, ink.shape(puddle + drops, ink.cream, 1.0))
 }
 
-pub fn star(at: Point) -> Html {
+fn star(at: Point) -> Html {
   ink.shape(
     "M{at.x} {at.y - 6}l1.5 4.2h4.4l-3.5 2.8l1.3 4.3l-3.7-2.6l-3.7 2.6l1.3-4.3l-3.5-2.8h4.4z",
     ink.brown,
