@@ -29,4 +29,5 @@ def check_copies(*options):
 
 if __name__ == "__main__":
     # A foot that's the same for every case can't hold an answer to any of them.
-    assert len({check_copies("--seed", seed) for seed in range(20)}) == 1
+    for grade in [4, 5, 6]:
+        assert len({check_copies("--seed", seed, "--grade", grade) for seed in range(20)}) == 1

@@ -5,7 +5,8 @@ from collections import namedtuple
 from pages import tagged
 
 # The route, rates, ages and times have an item for each spill, oldest first. Crossings are of the steps.
-Findings = namedtuple("Findings", "things route rates ages times crossings")
+# There's a working for each spill too, which is None unless the spill is empty.
+Findings = namedtuple("Findings", "things route rates ages times crossings workings")
 
 # How a joke may speak of an object, besides by its label.
 ALLUSIONS = {"garden hose": "loop of hose"}
@@ -40,6 +41,12 @@ def why_twice(answer, found, name):
     assert found.route[second - 1] in excuse
 
 
+def missing_rates(answer, found, count):
+    lines = [f"{letter}. {name}: {working}"
+             for letter, name, working in zip("abcdefgh", found.route, found.workings) if working]
+    assert len(lines) == int(count) and answer == " ".join(lines)
+
+
 def what_time(answer, found, name):
     [visit] = visits(name, found)
     ago = counted(found.ages[visit], "minute")
@@ -69,6 +76,7 @@ def use_of_steps(answer, found):
 
 def whereabouts(answer, found):
     assert answer.startswith(f"Try the {found.route[-1]},")
+    assert ("would be" in answer) == bool(found.workings[-1])
 
 
 def discussion(answer, _found):
@@ -78,6 +86,7 @@ def discussion(answer, _found):
 METHODS = {
     r"Find the rate in the middle of each spill, and rank the spills, drowsiest first\.": whole_route,
     r"Why did Father visit the (.+) twice\? \(Hint: where had he just been\?\)": why_twice,
+    r"The crickets have left (\d) of the spills\. Work out the missing rates": missing_rates,
     r"The neighbors heard a word when Father reached the (.+)\. Use the chart": what_time,
     r"Use the chart to find how long Father can remember where the (.+) is\.": how_long,
     r"Father blames the (.+)\. Do the crickets place a spill there\?": blame,
@@ -107,7 +116,7 @@ def numbered_items(column):
 def check(exercises, answers, found):
     """Returns the kinds of exercise that it worked. A question that it doesn't know is an error."""
     questions, replies = numbered_items(exercises), numbered_items(answers)
-    assert len(questions) == len(replies) == 6
+    assert len(questions) == len(replies) == 6 + any(found.workings)
     kinds = []
     for question, answer in zip(questions, replies):
         try:
@@ -118,4 +127,5 @@ def check(exercises, answers, found):
             raise AssertionError(f"the map doesn't answer {question!r} with {answer!r}") from error
         kinds.append((method.__name__, answer.startswith("Yes") if method in YES_OR_NO else None))
     assert [name for name, _ in kinds[:2]] == ["whole_route", "why_twice"]
+    assert (kinds[2][0] == "missing_rates") == any(found.workings)
     return kinds

@@ -9,7 +9,7 @@ from functools import partial
 from xml.etree import ElementTree
 
 SVG = "{http://www.w3.org/2000/svg}"
-USUAL_PAGE_COUNT = 150
+USUAL_PAGE_COUNTS = {4: 150, 5: 60, 6: 60}
 
 
 def classed(node, name):
@@ -50,15 +50,23 @@ def printed(*options):
     return ElementTree.fromstring(subprocess.check_output(command, timeout=60))
 
 
-def check_case(check, seed):
+def grade_of(page):
+    return int(re.search(r"\(Case \d+, grade (\d)\.\)", words(page))[1])
+
+
+def check_case(check, case):
+    seed, grade = case
     try:
-        return check(printed("--seed", seed))
+        page = printed("--seed", seed, "--grade", grade)
+        assert grade_of(page) == grade
+        return check(page)
     except Exception as error:
-        raise AssertionError(f"case {seed}: {error!r}") from error
+        raise AssertionError(f"case {seed}, grade {grade}: {error!r}") from error
 
 
 def check_each(check):
-    """Returns what `check` says of each page. The script's argument can ask for more pages."""
-    count = max([USUAL_PAGE_COUNT, *map(int, sys.argv[1:])])
+    """Returns what `check` says of each page. The script's argument can ask for more at each grade."""
+    cases = [(seed, grade) for grade, usual in USUAL_PAGE_COUNTS.items()
+             for seed in [*range(max([usual, *map(int, sys.argv[1:])])), 2**32 - 1]]
     with ProcessPoolExecutor(4) as pool:
-        return list(pool.map(partial(check_case, check), [*range(count), 2**32 - 1]))
+        return list(pool.map(partial(check_case, check), cases))

@@ -16,18 +16,34 @@ def check_apart(named_boxes, place, obstacles=()):
         assert gap(box, other) > 0, f"{name!r} runs into {other_name!r}, at {box}"
 
 
+def check_lines(shares, obstacles, ink):
+    """A share's line can be seen, touches nothing, and is the nearest one to its label."""
+    lines = [ink.marks(line) for line, _ in shares]
+    for (_, label), line in zip(shares, lines):
+        others = [mark for other in lines if other is not line for mark in other]
+        assert gap(line[0], line[-1]) > 12, f"the line for {words(label)} is too short"
+        assert all(gap(mark, box) > 0 for mark in line for box in obstacles + others), (
+            f"the line for {words(label)} is on something")
+        own, rival = (min(gap(ink.box(label), mark) for mark in marks) for marks in [line, others])
+        assert own < 7 and 2 * own < rival, f"{words(label)} isn't plainly beside its line"
+
+
 def check_maps(figure, answers, ink):
     layers, frame = figure[0]
     figures = classed(layers, "thing") + classed(layers, "cricket")
+    clues = classed(layers, "splash") + classed(layers, "share")
     [door] = [node for node in figures if words(node) == "screen door"]
 
     # The ground and its tints come before the steps. Whatever else is drawn counts as the house.
     above_ground = layers[list(layers).index(classed(layers, "steps")[0]):]
-    house = [ink.box(part) for node in above_ground if node not in figures
+    house = [ink.box(part) for node in above_ground if node not in figures + clues
              for part in (node if node.get("class") == "railings" else [node])]
     in_the_open = [(words(node), ink.box(node)) for node in figures if node is not door]
     in_frame = grown(shapes(frame)[0], -float(frame.get("stroke-width")) / 2)
+    in_the_open += [("a splash", ink.box(node)) for node in classed(layers, "splash")]
+    in_the_open += [(words(label), ink.box(label)) for _, label in classed(layers, "share")]
     check_apart(in_the_open, in_frame, house)
+    check_lines(classed(layers, "share"), [box for _, box in in_the_open] + house, ink)
 
     # The answer map has the same house and frame, in the same units.
     discs = [(words(stop), ink.box(stop)) for stop in classed(answers, "stop")]

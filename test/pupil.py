@@ -8,7 +8,8 @@ from itertools import groupby, permutations
 
 import homework
 import ink
-from pages import SVG, along, check_each, classed, numbers, place_of, points, tagged, words
+import testimony
+from pages import SVG, along, check_each, classed, grade_of, numbers, place_of, points, tagged, words
 
 
 def gap(point, rect):
@@ -274,17 +275,30 @@ def check_page(page):
     crickets = {place_of(cricket): int(words(cricket)) for cricket in classed(figure, "cricket")}
     rings = read_rings(figure, key)
 
-    places = rank_patches(rings, crickets)
+    # Each worked-out rate is penciled in at its splash, and then counts as a cricket.
+    chart = read_chart(key)
+    night = int(re.search(r"chirps (\d+) times", words(key))[1])
+    witnesses = testimony.read_witnesses(figure, crickets)
+    penciled, workings = dict(crickets), {}
+    for witness in witnesses:
+        at = witness.own.spill
+        penciled[at], workings[at] = testimony.work_back(witness, crickets, night, chart)
+
+    places = rank_patches(rings, penciled)
     route = [min(things, key=lambda name: gap(at, things[name])) for at in places]
     assert find_owners(page, figure, places) == route
-    chart = read_chart(key)
-    rates = [crickets[at] for at in places]
+    rates = [penciled[at] for at in places]
     ages = [chart[rate] for rate in rates]
     hour, minute = map(int, re.search(r"residence, (\d+):(\d+)", words(page)).groups())
     times = ["%d:%02d" % divmod(60 * hour + minute - age, 60) for age in ages]
 
-    check_patches(rings, crickets, places)
-    check_heavy_numbers(figure, key, places)
+    testimony.check_grade(grade_of(page), witnesses, crickets, places)
+    testimony.check_key(key, grade_of(page), night, chart, rates)
+    alone = {spill[0]: model_from_key(key, [spill]) for spill in zip(places, ages)}
+    testimony.check_shares(witnesses, {at: lambda point, at=at: alone[at](point) - night for at in alone})
+
+    check_patches(rings, penciled, places)
+    check_heavy_numbers(figure, key, [at for at in places if at not in workings])
     check_model(key, list(zip(places, ages)), crickets, rings)
     check_letters(exercises, answers, places)
     check_same_map(figure, answers)
@@ -300,7 +314,7 @@ def check_page(page):
     key_bottom = points(key[0].get("transform"))[0][1] + float(tagged(key, "rect")[0].get("height"))
     assert turned_at - lowest > key_bottom + 20, "the answers run into the key"
 
-    found = homework.Findings(things, route, rates, ages, times, crossings)
+    found = homework.Findings(things, route, rates, ages, times, crossings, list(map(workings.get, places)))
     return homework.check(exercises, answers, found)
 
 
