@@ -122,7 +122,9 @@ pub fn legs(path: [Point], stops: [Point]) -> List<List<Point>> {
 pub fn is_knotted(walked: [List<Point>], steps: Rect) -> Bool {
   nearby = walked.map(points => points.filter(point => steps.grown(knot_reach).has(point)))
   any later in 0..nearby.size {
-    nearby[..later].any(earlier => runs_along(nearby[later], earlier))
+    nearby[..later].any(
+      earlier => runs_along(nearby[later], earlier) or runs_along(earlier, nearby[later])
+    )
   }
 }
 

@@ -59,3 +59,11 @@ test "two legs may cross by the steps, but not run together" {
   back = [start, turn, Point(706, 100)]
   expect is_knotted(legs(back, back), steps)
 }
+
+// The pupil found one of these in case 523512095, at grade 6.
+test "a leg that doubles back on top of another is a knot, whichever came first" {
+  hairpin = [Point(690, 300), Point(690, 240), Point(694, 300)]
+  straight = [Point(692, 200), Point(692, 262)]
+  pair = legs(hairpin, [hairpin[0], hairpin[2]]) + legs(straight, straight)
+  expect is_knotted(pair, steps) and is_knotted(pair.reversed(), steps)
+}
