@@ -59,7 +59,19 @@ fn warmth_from(breeze: Breeze, spill: Spill, point: Point) -> Int {
   warmth_by_age[spill.age] * left * left / (reach * reach)
 }
 
+pub spec fn Weather.leaves_cold(self, spill: Spill, point: Point) -> Bool {
+  warmth_from(@breeze, spill, point) == 0
+}
+
+// The point gets 1/parts of the warmth in the middle of the spill, to within half a chirp.
+pub spec fn Weather.gives_share(self, spill: Spill, point: Point, parts: Int) -> Bool {
+  error = 4 * (warmth_from(@breeze, spill, point) * parts - warmth_by_age[spill.age])
+  -degree * parts <= 2 * error <= degree * parts
+}
+
 pub fn Weather.warms(self, spill: Spill, point: Point) -> Bool {
+  claim result or @leaves_cold(spill, point)
+
   reach_left(@breeze, spill.at, point) > 0
 }
 
@@ -69,6 +81,8 @@ pub type Parts = Int where 2 <= it <= 10
 // Returns the share of a spill's warmth that reaches a point, if it's that simple. A share has to
 // be right to half a chirp. This allows a quarter, since the number that's shared is rounded too.
 pub fn Weather.share_at(self, spill: Spill, point: Point) -> Parts? {
+  claim if result is some(share) { @gives_share(spill, point, share) }
+
   whole = warmth_by_age[spill.age]
   felt = warmth_from(@breeze, spill, point)
   if felt == 0 { return none }
@@ -123,7 +137,11 @@ pub fn Weather.chirps_at(self, spills: [Spill], point: Point) -> Int {
 }
 
 // The rate of a cricket that sits in a spill of this age, and is warmed by no other.
-pub fn Weather.chirps_after(self, age: Age) -> Int { @chirps(warmth_by_age[age]) }
+pub fn Weather.chirps_after(self, age: Age) -> Int {
+  claim never panics
+
+  @chirps(warmth_by_age[age])
+}
 
 // The laws in the key's own numbers, for the middle of a spill. The claims about crickets call
 // this model, so they would still hold if it were wrong.

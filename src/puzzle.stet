@@ -57,6 +57,22 @@ spec fn Puzzle.has_plain_owners(self) -> Bool {
   }
 }
 
+// The chart's bar for the age of spill k.
+spec fn Puzzle.bar(self, k: Int) -> Int { @weather.chirps_after(@stops[k].spill.age) }
+
+spec fn Puzzle.has_true_heavy_numbers(self) -> Bool {
+  every k in 0..@stops.size {
+    if @stars[k] is none { @crickets[k].rate == @bar(k) }
+  }
+}
+
+// A spill is ranked by its bar, which is its heavy number or what its star witness works back to.
+spec fn Puzzle.ranks_in_order(self) -> Bool {
+  every later in 0..@stops.size {
+    every earlier in 0..later { @bar(earlier) + 4 <= @bar(later) }
+  }
+}
+
 // Drafts puzzles until one works out.
 pub fn invent(seed: u32, grade: Grade) -> Puzzle {
   claim things.has_the_usual_suspects(result.things)
@@ -64,10 +80,11 @@ pub fn invent(seed: u32, grade: Grade) -> Puzzle {
   claim contours.tell_patches_apart(result.rings, result.spills())
   claim result.has_plain_owners()
   claim result.has_honest_crickets()
-  claim every later in 0..result.stops.size {
-    every earlier in 0..later { result.middle_rate(earlier) + 4 <= result.middle_rate(later) }
-  }
-
+  claim stars.all_tell_the_truth(result.stars, result.weather, result.spills())
+  claim stars.follow_the_syllabus(result.stars, grade)
+  claim grade == :fourth or stars.defeat_sorting(result.stars, result.weather, result.spills())
+  claim result.has_true_heavy_numbers()
+  claim result.ranks_in_order()
   claim route.takes_in(result.path, result.places(), route.markers_at(result.places()))
   claim route.never_touches(result.path, result.house.barriers())
 
@@ -79,24 +96,44 @@ pub fn invent(seed: u32, grade: Grade) -> Puzzle {
   loop {
     puzzle = draft(edit rng, seed, grade, plot) else continue
     if not puzzle.is_fair() { continue }
-    prove every later in 0..puzzle.stops.size {
-      every earlier in 0..later { puzzle.middle_rate(earlier) + 4 <= puzzle.middle_rate(later) }
-    } by {
-      cooling.ranking_gives_the_order(puzzle.weather, puzzle.spills(), earlier, later)
-    }
-
+    proof bars_give_the_order(puzzle)
     return puzzle
+  }
+}
+
+proof fn bars_give_the_order(puzzle: Puzzle) {
+  require puzzle.weather.are_distinct(puzzle.spills())
+  claim puzzle.ranks_in_order()
+
+  // An earlier spill has cooled for longer.
+  spec spills = puzzle.spills()
+  prove every later in 0..puzzle.stops.size {
+    every earlier in 0..later { puzzle.bar(earlier) + 4 <= puzzle.bar(later) }
+  } by {
+    cooling.older_is_drowsier(puzzle.weather, spills[earlier].age, spills[later].age)
   }
 }
 
 fn Puzzle.is_fair(self) -> Bool {
   @weather.are_distinct(@spills())
+    and (every k in 0..@stops.size {
+      @stars[k] is not none or @crickets[k].rate == @weather.chirps_after(@stops[k].spill.age)
+    })
     and contours.show_each_spill(@rings, @spills())
     and route.is_clear(@path, @house.barriers())
 }
 
 fn draft(edit rng: Rng, seed: u32, grade: Grade, plot: Plot) -> Puzzle? {
   claim if result is some(puzzle) { puzzle.has_honest_crickets() }
+  claim if result is some(puzzle) {
+    stars.all_tell_the_truth(puzzle.stars, puzzle.weather, puzzle.spills())
+  }
+
+  claim if result is some(puzzle) { stars.follow_the_syllabus(puzzle.stars, grade) }
+  claim if result is some(puzzle) {
+    grade == :fourth or stars.defeat_sorting(puzzle.stars, puzzle.weather, puzzle.spills())
+  }
+
   claim if result is some(puzzle) { things.has_the_usual_suspects(puzzle.things) }
   claim if result is some(puzzle) { 6 <= puzzle.stops.size <= 8 and puzzle.has_plain_owners() }
   claim if result is some(puzzle) {

@@ -66,6 +66,7 @@ test "a false patch, a spill with no ring, or a tie isn't fair" {
 
   var tied = copy puzzle
   tied.stops[0].spill.age = tied.stops[1].spill.age
+  tied.crickets[0].rate = tied.crickets[1].rate
   expect not tied.is_fair()
 }
 

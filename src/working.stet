@@ -31,8 +31,85 @@ pub fn Clue.worked_back(self, weather: Weather, subtracted: Int) -> Int {
   night + @parts * (@reading - night - subtracted)
 }
 
+// How far a rate of `top / bottom` is from a bar, times `bottom`.
+spec fn off_by(top: Int, bottom: Int, bar: Int) -> Int {
+  max(top - bottom * bar, bottom * bar - top)
+}
+
+// A rate of `top / bottom` is nearer to the chart's bar for this age than to any other.
+spec fn points_to(top: Int, bottom: Int, weather: Weather, age: Age) -> Bool {
+  age >= 1 and every other in 1..=18 {
+    other == age
+      or off_by(top, bottom, weather.chirps_after(age))
+        < off_by(top, bottom, weather.chirps_after(other))
+  }
+}
+
+// The key's method gives this age, whether a second share is left as a fraction or rounded either
+// way. Forgetting that share gives another age.
+pub spec fn Clue.settles(self, weather: Weather, age: Age) -> Bool {
+  night = weather.night_chirps()
+  hasty = night + @parts * (@reading - night)
+  neighbor = @neighbor else return points_to(hasty, 1, weather, age)
+  extra = neighbor.heavy - night
+  points_to(hasty * neighbor.parts - @parts * extra, neighbor.parts, weather, age)
+    and (every rounded: Int {
+      if off_by(extra, neighbor.parts, rounded) < neighbor.parts {
+        points_to(hasty - @parts * rounded, 1, weather, age)
+      }
+    })
+    and any wrong: Age { wrong != age and points_to(hasty, 1, weather, wrong) }
+}
+
+// The unrounded share lies between the two rounded ones, and so does the rate that it leads to.
+proof fn rounding_is_harmless(clue: Clue, weather: Weather, age: Age) {
+  claim if clue.neighbor is some(neighbor) {
+    night = weather.night_chirps()
+    hasty = night + clue.parts * (clue.reading - night)
+    extra = neighbor.heavy - night
+    if points_to(hasty - clue.parts * extra.floor_div(neighbor.parts), 1, weather, age)
+        and points_to(hasty - clue.parts * extra.ceil_div(neighbor.parts), 1, weather, age) {
+      points_to(hasty * neighbor.parts - clue.parts * extra, neighbor.parts, weather, age)
+    }
+  }
+
+  if clue.neighbor is some(neighbor) {
+    night = weather.night_chirps()
+    hasty = night + clue.parts * (clue.reading - night)
+    extra = neighbor.heavy - night
+    low = hasty - clue.parts * extra.ceil_div(neighbor.parts)
+    high = hasty - clue.parts * extra.floor_div(neighbor.parts)
+    between_points_alike(
+      low,
+      high,
+      hasty * neighbor.parts - clue.parts * extra,
+      neighbor.parts,
+      weather,
+      age,
+    )
+  }
+}
+
+proof fn between_points_alike(
+  low: Int,
+  high: Int,
+  top: Int,
+  bottom: Parts,
+  weather: Weather,
+  age: Age,
+) {
+  require low * bottom <= top <= high * bottom
+  claim if points_to(low, 1, weather, age) and points_to(high, 1, weather, age) {
+    points_to(top, bottom, weather, age)
+  } by {
+    cases bottom
+  }
+}
+
 // Returns the minutes under the chart's nearest bar, or none if two bars tie.
 pub fn nearest_bar(weather: Weather, rate: Int) -> Age? {
+  claim if result is some(found) { points_to(rate, 1, weather, found) }
+
   for age in 1..=max_age {
     miss = (weather.chirps_after(age) - rate).abs()
     is_nearest = every other in 1..=max_age {
@@ -47,6 +124,9 @@ pub fn nearest_bar(weather: Weather, rate: Int) -> Age? {
 
 // The clue gives this age however the pupil rounds, and another if the pupil forgets a neighbor.
 pub fn Clue.is_fair(self, weather: Weather, age: Age) -> Bool {
+  claim if result { @settles(weather, age) }
+
+  proof rounding_is_harmless(self, weather, age)
   nearest_bar(weather, @worked_back(weather, @borrowed(weather, :down))) == age
     and nearest_bar(weather, @worked_back(weather, @borrowed(weather, :up))) == age
     and (@neighbor is none
