@@ -49,6 +49,9 @@ fn reach_left(breeze: Breeze, source: Point, point: Point) -> Int {
 
   dx = point.x - source.x
   dy = point.y - source.y
+
+  // Most of the map is out of reach even downwind, and needs no square root.
+  if dx * dx + dy * dy > 181 * 181 { return 0 }
   distance = (10_000 * (dx * dx + dy * dy)).isqrt()
   downwind = dx * breeze.dx + dy * breeze.dy
   max(reach - (distance - downwind / 5), 0)
