@@ -200,8 +200,12 @@ pub proof fn ranking_gives_the_order(
   claim weather.chirps_at(spills, spills[earlier].at) + 4
     <= weather.chirps_at(spills, spills[later].at)
 
-  // Each of the two crickets feels only its own spill, and the earlier spill has cooled for longer.
+  // The earlier cricket feels only its own spill.
   witness_tells_the_age(weather, spills, earlier)
+
+  // So does the later one.
   witness_tells_the_age(weather, spills, later)
+
+  // The earlier spill has cooled for longer.
   older_is_drowsier(weather, spills[earlier].age, spills[later].age)
 }

@@ -163,11 +163,13 @@ spec fn Rect.straddles(self, a: Point, b: Point) -> Bool {
 proof fn a_hit_straddles(rect: Rect, a: Point, b: Point, part: Int, whole: Int) {
   claim if rect.has_point_along(a, b, part, whole) { rect.straddles(a, b) }
 
-  // Whichever way the line runs, the hit lies between two opposite corners.
+  // Whichever way the line runs, the hit lies between two opposite corners: either these,
   side_from_hit(a, b, rect.left, rect.top, part, whole)
+  side_from_hit(a, b, rect.right, rect.bottom, part, whole)
+
+  // or these.
   side_from_hit(a, b, rect.right, rect.top, part, whole)
   side_from_hit(a, b, rect.left, rect.bottom, part, whole)
-  side_from_hit(a, b, rect.right, rect.bottom, part, whole)
 }
 
 // A corner's side can be told from where it lies relative to any one point of the line.

@@ -105,8 +105,9 @@ proof fn bars_give_the_order(puzzle: Puzzle) {
   require puzzle.weather.are_distinct(puzzle.spills())
   claim puzzle.ranks_in_order()
 
-  // An earlier spill has cooled for longer.
   spec spills = puzzle.spills()
+
+  // An earlier spill has cooled for longer.
   prove every later in 0..puzzle.stops.size {
     every earlier in 0..later { puzzle.bar(earlier) + 4 <= puzzle.bar(later) }
   } by {

@@ -167,9 +167,7 @@ fn leg(start: Point, turns: [Point], end: Point, obstacles: [Rect]) -> List<Poin
 
   targets = turns + [end]
   var points = List<Point>(), from = start
-  for done, to in targets {
-    invariant done == 0 or points.last() == targets[done - 1]
-
+  for to in targets {
     points.extend(lurch(from, to, obstacles))
     from = to
   }
