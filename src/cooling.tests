@@ -20,6 +20,16 @@ test "warmth is gone 9 feet downwind and 6 feet upwind, and is a quarter at half
   expect evening.warmth_at(spills, Point(-60, 0)) == 10 * degree
 }
 
+test "skipping the square root loses no warmth, whichever way the breeze blows" {
+  breeze = each(Breeze.all)
+  for y in -200..=200 {
+    for x in -200..=200 {
+      plain = reach - (10_000 * (x * x + y * y)).isqrt() + (x * breeze.dx + y * breeze.dy) / 5
+      expect reach_left(breeze, origin, Point(x, y)) == max(plain, 0)
+    }
+  }
+}
+
 test "overlapping patches add up" {
   spills = [Spill { at: Point(-90, 0), age: 0 }, Spill { at: Point(60, 0), age: 1 }]
   expect evening.warmth_at(spills, origin) == 19 * degree
