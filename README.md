@@ -71,12 +71,13 @@ checks, and that passing them means this:
 - (6) test/proofreader.py works out where the ink falls. No cricket, with its number and marks,
   meets another, an object, the house or the frame, and nor does a splash, a line or a share. On the
   answer map, no disc or arrowhead meets another, the house or the frame, and no dot meets the frame.
-  No text leaves its place or runs into other text. The
-  height of letters is estimated. Their width is set by SVG's `textLength`, so a viewer that ignores
-  that isn't covered.
+  No text leaves its place or runs into other text, and the label "screen door" has room around it.
+  The height of letters is estimated. Their width is set by SVG's `textLength`, so a viewer that
+  ignores that isn't covered.
 - (11) test/copies.py compares the two copies of 20 pages at each grade. They differ only at the foot,
   and the pupil's foot is the same for every case.
 - The page prints on one sheet of Letter, A4 or A5. test/print.sh tries that in Chromium alone.
 - The steps are the only way off the porch, and a new run gives a new house.
+- At least four titles and four openings come up.
 - A fair draft turns up. It usually takes under a tenth of a second. At grade 6 it can take a second
   or two.
