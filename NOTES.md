@@ -1,10 +1,7 @@
 # Notes
 
 ## Open questions about the spec
-- "Whether or not I round a subtracted share." Which way? We allow for either: the minute comes out
-  the same if the share is rounded up, rounded down or left as a fraction.
-- Should one case number show the same porch at every grade? We took it that it shouldn't, since
-  the grade 4 page would then print the rates that the others ask for.
+None.
 
 ## Rules that must always hold
 1. If I rank the spills by the rate in the middle, slowest first, I get the order in which Father
@@ -23,7 +20,7 @@
    map, no letter's disc hides a wall or a railing, or is cut by the frame.
 7. Every page has its steps, swing, roller skate and dog, and a new run gives a new house.
 8. From the printed numbers and shares alone, I get every spill's true minute, with no tie between
-   bars, whether or not I round a subtracted share to a whole chirp.
+   bars, whether I round a subtracted share up, down or not at all.
 9. Grade 4 has no empty spill, grade 5 has two or three, and grade 6 three or four. The first spill
    is never empty. Each empty spill has its own star witness, with a share from 1/2 to 1/5, and no
    other spill warms it. But at grade 6, at least one is also warmed by exactly one other spill,
@@ -33,12 +30,21 @@
     away none of the page's spills.
 11. The pupil's copy shows the same puzzle as the copy with answers, and has no answer anywhere in
     its file.
+12. The latest spill is one, two or three minutes old, and no spill is older than the chart's last
+    bar, which is 18 minutes.
+13. Every rate and time in the answers agrees with the map and the chart. The caption gives the time
+    of the count, and a spill's time is that less its age.
 
 ## Other rules
 - The map settles the order and each spill's object, and not the way that Father walked between
   them. The route in SPEC.md is an example: only the screen door is on every route.
 - A trip has six to eight spills, at least three of them on the porch. They're two to four minutes
-  apart, and the latest is one minute old.
+  apart.
+- At every grade, each of the latest spill's three ages comes up about as often as the others. The
+  case number and the grade settle which.
+- The cricket in the latest spill, if it has one, wears shrill marks.
+- The key's examples are about an age from 4 to 12 minutes that no spill on the page has. It's picked
+  at random, so that it's no guide to the ages that they do have.
 - Father visits exactly one thing twice, with another in between. It's the rake, the hammock or the
   garden hose, since only those are long enough for a patch at each end.
 - He ends at the hydrangea, the hammock, the wading pool, the wheelbarrow or the swing.
@@ -54,4 +60,5 @@
 - Walls and railings stop Father, but not warmth.
 - A ring so small that its cricket or splash would cover it isn't drawn.
 - The colors are mustard, avocado and brown, with their tints, on cream paper.
+- Each grade has its own porch for a case number, so an easier page doesn't give away a harder one.
 - A case number and a grade give the same page until the program is changed.
