@@ -1,10 +1,12 @@
 // Draws the key, which gives the reader the whole model of cooling.
 import markup
+import random { Rng }
 import ./contours
-import ./cooling { Weather, chirps_per_degree, fresh_degrees, max_age }
+import ./cooling { Age, Parts, Spill, Weather, chirps_per_degree, fresh_degrees, max_age }
 import ./draw_stars
 import ./geometry { Point, Rect, units_per_foot }
 import ./grade { Grade }
+import ./household { pick }
 import ./ink
 import ./typeset { Column, Style }
 import ./working { Clue, Neighbor }
@@ -14,9 +16,9 @@ const inset = 16
 const small = Style { size: 14 }
 const centered = Style { size: 13, anchor: :middle }
 
-// The examples are about a spill of this age. No page has one, since its latest spill is a minute
-// old and the one before is at least two minutes older.
-pub const example_age = 2
+// The examples are about a spill of one of these ages. A younger one would rule out an age for the
+// latest spill, and the bar for 13 minutes has no share that comes out even.
+const example_ages: List<Age> = [4, 5, 6, 7, 8, 9, 10, 11, 12]
 
 // The harder grades have more symbols and more laws.
 pub table height(grade: Grade) -> Int {
@@ -25,11 +27,19 @@ pub table height(grade: Grade) -> Int {
   :sixth  => 680
 }
 
-pub fn draw(weather: Weather, grade: Grade) -> Html {
+// Returns an age that none of the spills has. It's picked at random, since a rule such as "the
+// first that's free" would tell a pupil which ones aren't.
+pub fn choose_example_age(edit rng: Rng, spills: [Spill]) -> Age {
+  claim every spill in spills { spill.age != result }
+
+  pick(edit rng, example_ages.filter(age => spills.all(spill => spill.age != age)))
+}
+
+pub fn draw(weather: Weather, grade: Grade, example_age: Age) -> Html {
   area = Rect(0, 0, width, height(grade))
   (more_symbols, drop) = if grade == :fourth { (Html.join([]), 0) } else { (star_symbols(), 70) }
   var text = Column { left: inset, measure: width - 2 * inset, y: 136 + drop }
-  for index, law in laws(weather, grade) + methods(weather, grade) {
+  for index, law in laws(weather, grade) + methods(weather, grade, example_age) {
     text.numbered(index + 1, law, Style { size: 15 })
   }
 
@@ -63,11 +73,12 @@ fn laws(weather: Weather, grade: Grade) -> List<Text> {
   ]
 }
 
-fn methods(weather: Weather, grade: Grade) -> List<Text> {
+fn methods(weather: Weather, grade: Grade, example_age: Age) -> List<Text> {
   if grade == :fourth { return [] }
   night = weather.night_chirps()
   middle = weather.chirps_after(example_age)
-  example = Clue { reading: night + (middle - night) / 3, parts: 3 }
+  extra = middle - night
+  example = Clue { reading: night + (extra + 1) / 3, parts: 3 }  // It's to the nearest chirp.
   var steps: List<Text> = [
     "For an empty spill, subtract {night} from its star witness. Multiply by the bottom number of "
       + "the share, add the {night} back, and take the chart’s nearest bar. On some other porch, a "
@@ -75,7 +86,7 @@ fn methods(weather: Weather, grade: Grade) -> List<Text> {
   ]
 
   if grade.has_subtraction {
-    neighbor = Neighbor { heavy: middle, parts: 10 }
+    neighbor = Neighbor { heavy: middle, parts: even_share(extra) }
     steps.push(
       "A star witness with a second line, to a heavy number, has been influenced. Subtract that "
         + "spill’s share too, before you multiply. For 1/{neighbor.parts} of a heavy {middle}, you would "
@@ -84,6 +95,15 @@ fn methods(weather: Weather, grade: Grade) -> List<Text> {
   }
 
   steps
+}
+
+// The smallest share of these chirps that needs no rounding.
+fn even_share(chirps: Int) -> Parts {
+  for parts in reverse 2..=10 {
+    if chirps % parts == 0 { return parts }
+  }
+
+  panic("every example has a share that comes out even")
 }
 
 // The sample cricket has no number, so that nobody ranks it.

@@ -48,7 +48,7 @@ pub fn render(puzzle: Puzzle, edition: Edition) -> Text {
     heading(puzzle),
     ink.group("map", ink.moved(Point(margin, map_top), draw_map.figure(puzzle))),
     caption(puzzle),
-    ink.group("key", ink.moved(Point(margin, lesson_top), key.draw(puzzle.weather, puzzle.grade))),
+    ink.group("key", ink.moved(Point(margin, lesson_top), key_for(puzzle))),
     ink.group("exercises", questions(exercises, puzzle.stops.size).content),
     ink.stroke("M{foot.left} {foot.top - 12}H{foot.right}", ink.avocado, 1.0),
     match edition {
@@ -96,6 +96,11 @@ fn caption(puzzle: Puzzle) -> Html {
     typeset.line("Figure 9. The Porch.", Point(margin, y), Style { face: :heading, size: 17 }),
     typeset.line(text, Point(margin + 184, y), Style { face: :italic, size: 16 }),
   ])
+}
+
+fn key_for(puzzle: Puzzle) -> Html {
+  var rng = random.stream(puzzle.seed, 3)
+  key.draw(puzzle.weather, puzzle.grade, key.choose_example_age(edit rng, puzzle.spills()))
 }
 
 fn questions(exercises: [Exercise], stop_count: Int) -> Column {
