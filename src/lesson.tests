@@ -96,3 +96,33 @@ test "at the harder grades, exercise 3 asks for the missing rates" {
   expect exercises(made)[0].answer.contains("e. hydrangea, 204.")
   expect whereabouts(made).answer.contains("where the cricket would be shrillest")
 }
+
+// The same evening, counted at 8:01, which is three minutes after the latest spill.
+fn late_count() -> Puzzle {
+  var made = evening()
+  made.household.counted = 61
+  for edit stop in made.stops { stop.spill.age += 2 }
+  made
+}
+
+test "after a late count, each time is the count's less the spill's age" {
+  var rng = random.new(0)
+  expect late_count().household.clock(0) == "8:01"
+  route = whole_route(edit rng, late_count()).answer
+  expect route.contains("e. hydrangea, 177.\nAt 7:45 ")
+  expect route.ends_with("At 7:58 he entered the hydrangea, where he remains.")
+}
+
+test "an empty latest spill can work back to three minutes" {
+  var made = late_count()
+  at = Point(776, 600)
+  expect made.weather.share_at(made.stops[4].spill, at) == 3
+  made.stars[4] = Star {
+    at,
+    own: Share { spill: 4, parts: 3, from: at, to: at, label: at },
+    other: none,
+  }
+
+  expect missing_rates(made).answer
+    == "e. hydrangea: 99 − 60 = 39, and 60 + 3 × 39 = 177. The nearest bar is 177, or 3 minutes."
+}

@@ -26,13 +26,16 @@ pub const final_resting_places: List<Kind> = [
   :swing,
 ]
 
+// How many minutes after the latest spill the crickets are counted.
+pub type LatestAge = Int where 1 <= it <= 3
+
 // The fixed points of the story.
-pub data Plot { revisited: Kind, ending: Kind, has_side_steps: Bool }
+pub data Plot { revisited: Kind, ending: Kind, has_side_steps: Bool, latest_age: LatestAge }
 
 pub fn choose_plot(edit rng: Rng) -> Plot {
   revisited = pick(edit rng, worth_revisiting)
   ending = pick(edit rng, final_resting_places.filter(kind => kind != revisited))
-  Plot { revisited, ending, has_side_steps: rng.chance(0.2) }
+  Plot { revisited, ending, has_side_steps: rng.chance(0.2), latest_age: rng.between(1, 3) }
 }
 
 // The farthest that a spill lands from the thing that caused it.
@@ -82,7 +85,7 @@ pub fn plan(
   if sites.size < count or sites.count(site => house.is_on_porch(site.at)) < 3 { return none }
   sites.swap(3, count - 1)
   put_in_order(edit rng, edit sites, house)
-  put_on_the_clock(edit rng, sites)
+  put_on_the_clock(edit rng, sites, plot.latest_age)
 }
 
 fn find_site(
@@ -168,12 +171,12 @@ fn put_in_order(edit rng: Rng, edit sites: [Site], house: House) {
   }
 }
 
-// Works back from the latest spill, which is one minute old.
-fn put_on_the_clock(edit rng: Rng, sites: [Site]) -> List<Stop> {
+// Works back from the latest spill, leaving room on the chart for the first.
+fn put_on_the_clock(edit rng: Rng, sites: [Site], latest_age: LatestAge) -> List<Stop> {
   claim result.size == sites.size
   claim every stop in result { sites.has(Site { kind: stop.kind, at: stop.spill.at }) }
 
-  var stops = List<Stop>(), age = 1
+  var stops = List<Stop>(), age: Int = latest_age
   var spare_minutes = max_age - age - min_minutes_apart * (sites.size - 1)
   for site in reverse sites {
     stops.push(Stop { kind: site.kind, spill: Spill { at: site.at, age } })

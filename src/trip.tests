@@ -51,3 +51,24 @@ test "a spill doesn't belong to a thing if it's far off, near the steps or over 
   expect not plainly_belongs(Point(470, 337), by_the_porch, cottage, [by_the_porch])
   expect not plainly_belongs(Point(566, 374), by_the_porch, cottage, [by_the_porch])
 }
+
+fn ages_on_the_clock(edit rng: Rng, count: Int, latest_age: LatestAge) -> List<Int> {
+  sites = List.filled(count, Site { kind: :rake, at: Point(0, 0) })
+  put_on_the_clock(edit rng, sites, latest_age).map(stop => Int(stop.spill.age))
+}
+
+test "spills are two to four minutes apart, and on the chart, however late the count is" (
+  seed: u32,
+) {
+  var rng = random.new(seed)
+  latest = each(1, 2, 3)
+  ages = ages_on_the_clock(edit rng, each(6, 7, 8), latest)
+  expect ages.last() == latest and ages[0] <= 18
+  expect every k in 1..ages.size { 2 <= ages[k - 1] - ages[k] <= 4 }
+}
+
+test "of eight spills whose latest is three minutes old, the first is 17 or 18" {
+  var rng = random.new(0)
+  firsts = List.filled_by(100, _ => ages_on_the_clock(edit rng, 8, 3)[0])
+  expect firsts.all(age => age is 17 | 18)
+}

@@ -75,6 +75,13 @@ def check_heavy_numbers(figure, key, places):
     assert min(heavy.values()) > max(light.values()), "a bystander's number is as large as a spill's"
 
 
+def check_shrillest(figure, crickets, latest):
+    """The cricket in the latest spill wears shrill marks, and no other is as fast."""
+    [cricket] = [node for node in classed(figure, "cricket") if place_of(node) == latest]
+    assert "#shrill" in [use.get("href") for use in tagged(cricket, "use")], "the latest isn't shrill"
+    assert all(rate < crickets[latest] for at, rate in crickets.items() if at != latest)
+
+
 def check_patches(rings, crickets, places):
     """Whichever ring the pupil takes for the edge of a patch, its fastest cricket is in a spill."""
     shown = set()
@@ -263,7 +270,8 @@ def check_same_map(figure, answers):
 
 def check_trip(route, ages, things):
     assert 6 <= len(route) <= 8 and route[0] == "screen door"
-    assert ages[-1] == 1 and all(2 <= older - newer <= 4 for older, newer in zip(ages, ages[1:]))
+    assert ages[-1] in [1, 2, 3] and ages[0] <= 18
+    assert all(2 <= older - newer <= 4 for older, newer in zip(ages, ages[1:]))
     assert things.keys() - set(route), "no object is innocent"
 
 
@@ -299,10 +307,13 @@ def check_page(page):
 
     check_patches(rings, penciled, places)
     check_heavy_numbers(figure, key, [at for at in places if at not in workings])
+    if places[-1] not in workings:
+        check_shrillest(figure, crickets, places[-1])
     check_model(key, list(zip(places, ages)), crickets, rings)
     check_letters(exercises, answers, places)
     check_same_map(figure, answers)
 
+    assert sorted(chart.values()) == list(range(1, 19)), "the chart doesn't run from 1 minute to 18"
     check_trip(route, ages, things)
     crossings = check_trajectory(figure, answers, places)
 
