@@ -55,3 +55,24 @@ test "a grade that isn't 4, 5 or 6 is a wrong option" with scenarios {
     expect read_file("page.svg") is none
   })
 }
+
+// The rates that the map prints in heavy type, less that of a cricket in the cold.
+fn heavy_extras(svg: Str) -> List<Int> {
+  (_, some(air)) = svg.cut_text("a cricket in it chirps ") else panic("the key gives that rate")
+  night = air.cut(' ').0.to_int() else panic("it's a number")
+  svg.split_text(`<g class="cricket">`).list()[1..].filter_map(cricket => {
+    number = cricket.cut_text("</text>").0
+    if not number.contains(`font-weight="bold"`) { return none }
+    (try (try number.cut_last('>').1).to_int()) - night
+  })
+}
+
+test "the heavy numbers run from no older than 18 minutes to 1, 2 or 3" with scenarios {
+  with_tool(() => {
+    options = each("9", "9 --grade 4", "9 --no-answers", "0", "4294967295")
+    expect run_command("--seed {options} --out page.svg") == CommandResult {}
+    extras = heavy_extras(read_file("page.svg") else panic("it was saved"))
+    expect 6 <= extras.size <= 8 and extras.all(extra => extra >= 24)
+    expect extras.max() is some(144 | 130 | 117)
+  })
+}
