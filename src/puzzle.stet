@@ -77,6 +77,7 @@ spec fn Puzzle.ranks_in_order(self) -> Bool {
 pub fn invent(seed: u32, grade: Grade) -> Puzzle {
   claim things.has_the_usual_suspects(result.things)
   claim 6 <= result.stops.size <= 8
+  claim trip.keep_time(result.stops)
   claim contours.tell_patches_apart(result.rings, result.spills())
   claim result.has_plain_owners()
   claim result.has_honest_crickets()
@@ -116,6 +117,8 @@ proof fn bars_give_the_order(puzzle: Puzzle) {
 }
 
 fn Puzzle.is_fair(self) -> Bool {
+  claim if result { @has_true_heavy_numbers() }
+
   @weather.are_distinct(@spills())
     and (every k in 0..@stops.size {
       @stars[k] is not none or @crickets[k].rate == @weather.chirps_after(@stops[k].spill.age)
@@ -135,6 +138,7 @@ fn draft(edit rng: Rng, seed: u32, grade: Grade, plot: Plot) -> Puzzle? {
     grade == :fourth or stars.defeat_sorting(puzzle.stars, puzzle.weather, puzzle.spills())
   }
 
+  claim if result is some(puzzle) { trip.keep_time(puzzle.stops) }
   claim if result is some(puzzle) { things.has_the_usual_suspects(puzzle.things) }
   claim if result is some(puzzle) { 6 <= puzzle.stops.size <= 8 and puzzle.has_plain_owners() }
   claim if result is some(puzzle) {

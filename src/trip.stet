@@ -50,6 +50,15 @@ pub fn stop_letter(index: Int) -> Text { "{Char(u8('a') + u8(index))}" }
 // The room that a cricket at this point takes up, with its number and its marks of mood.
 pub fn cricket_room(at: Point) -> Rect { Rect(at.x - 23, at.y - 26, at.x + 23, at.y + 10) }
 
+// The latest spill is one to three minutes old, each is two to four minutes after the one before,
+// and the chart has a bar for every one.
+pub spec fn keep_time(stops: [Stop]) -> Bool {
+  stops.size > 0
+    and 1 <= stops[stops.size - 1].spill.age <= 3
+    and (every k in 1..stops.size { 2 <= stops[k - 1].spill.age - stops[k].spill.age <= 4 })
+    and every stop in stops { 1 <= stop.spill.age <= 18 }
+}
+
 // Returns the stops in the order that they happened, or none if this yard has no room for them.
 pub fn plan(
   edit rng: Rng,
@@ -58,7 +67,7 @@ pub fn plan(
   house: House,
   things: [Thing],
 ) -> List<Stop>? {
-  claim if result is some(stops) { 6 <= stops.size <= 8 }
+  claim if result is some(stops) { 6 <= stops.size <= 8 and keep_time(stops) }
   claim if result is some(stops) {
     every stop in stops { has_plain_owner(stop.spill.at, stop.kind, house, things) }
   }
@@ -173,7 +182,10 @@ fn put_in_order(edit rng: Rng, edit sites: [Site], house: House) {
 
 // Works back from the latest spill, leaving room on the chart for the first.
 fn put_on_the_clock(edit rng: Rng, sites: [Site], latest_age: LatestAge) -> List<Stop> {
+  require 1 <= sites.size <= 8
+  claim never panics
   claim result.size == sites.size
+  claim keep_time(result) and result.last()?.spill.age == latest_age
   claim every stop in result { sites.has(Site { kind: stop.kind, at: stop.spill.at }) }
 
   var stops = List<Stop>(), age: Int = latest_age
