@@ -112,6 +112,7 @@ proof fn bars_give_the_order(puzzle: Puzzle) {
   prove every later in 0..puzzle.stops.size {
     every earlier in 0..later { puzzle.bar(earlier) + 4 <= puzzle.bar(later) }
   } by {
+    // The longer a spill has cooled, the lower its bar.
     cooling.older_is_drowsier(puzzle.weather, spills[earlier].age, spills[later].age)
   }
 }
