@@ -5,6 +5,7 @@ Something has happened on this porch, and science will establish what.
 Each run writes an SVG page from an old schoolbook. It maps a new house front, which Father has
 just crossed with a pot of hot soup. Crickets chirp more slowly as a spill cools, so you can rank
 the spills and pencil in his route. The page has a key, exercises, and the answers upside down.
+The crickets are counted one, two or three minutes after the latest spill, depending on the case.
 
     stet build                           # writes tmp/main
     tmp/main > porch.svg                 # a new page, to open in a browser or print
@@ -41,6 +42,10 @@ The program drafts puzzles until one passes its checks. The proofs are about the
   laws as given above. How warmth fades with distance, and adds up, is only tested.
 - (5) The route starts at the first spill, takes in the others in order, and ends at the last.
 - (7) Every puzzle has a screen door, swing, roller skate, dog, rake, hammock and hydrangea.
+- (10) The age that's chosen for the key's examples is no spill's. That the printed examples are
+  about that age is only tested.
+- (12) The latest spill is one, two or three minutes old, the spills are two to four minutes apart,
+  and none is older than 18 minutes. That the chart is drawn from 1 to 18 is only tested.
 
 **Checked on every run.** Nothing that fails is printed. It's proved that no puzzle skips these
 checks, and that passing them means this:
@@ -62,9 +67,10 @@ checks, and that passing them means this:
   boxes hold the lettered discs is only tested.
 
 **Only tested.** Two scripts read 273 pages, at all three grades, and see nothing but the SVG.
-- (1 to 5, 7 to 10) test/pupil.py works the model out from the key's words and scale bar, and compares
-  the crickets, contours, shares and chart with it. It solves the map from the printed numbers and
-  shares, and measures each spill to the drawings. The key's examples have to be about none of them.
+- (1 to 5, 7 to 10, 12, 13) test/pupil.py works the model out from the key's words and scale bar, and
+  compares the crickets, contours, shares and chart with it. It solves the map from the printed
+  numbers and shares, and measures each spill to the drawings. The key's examples have to be about
+  none of them, and a cricket in the latest has to be the fastest, with shrill marks.
   Then it checks the heavy numbers, the blanks, and the answer map, whose dots have to meet each
   letter once, in order, with an arrowhead on each leg and at most four separate tracks on the steps.
   It works every exercise but the one for discussion, and compares the facts in each answer.
@@ -76,6 +82,8 @@ checks, and that passing them means this:
   ignores that isn't covered.
 - (11) test/copies.py compares the two copies of 20 pages at each grade. They differ only at the foot,
   and the pupil's foot is the same for every case.
+- At each grade, each of the latest spill's three ages comes up in at least 70 of cases 1 to 300.
+  test/late_count.py tallies them.
 - The page prints on one sheet of Letter, A4 or A5. test/print.sh tries that in Chromium alone.
 - The steps are the only way off the porch, and a new run gives a new house.
 - At least four titles and four openings come up.
