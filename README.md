@@ -32,39 +32,44 @@ cricket chirps 4 times a minute for each degree above 40. All of it is in src/co
 
 ## How sure it is
 The program drafts puzzles until one passes its checks. The proofs are about the puzzle that
-`invent` returns (src/puzzle.stet), and stop before it's drawn. The numbers are the rules in NOTES.md.
+`invent` returns (src/puzzle.stet). Drawing it, and writing the key, the exercises and their answers,
+are only tested. The numbers below are the rules in NOTES.md, and each line covers just the
+part of its rule that it states.
 
 **Proved**
-- (1) If spills are apart in place and time, the cricket in each one tells that spill's age, and
-  chirps at least 4 times a minute faster than the cricket in any earlier spill.
+- (1) If no spill warms the middle of another, and they're at least two minutes apart, a cricket in
+  the middle of a spill tells its age. It makes at least 4 more chirps a minute than a cricket in any
+  earlier spill.
 - (3) Each spill has a cricket in it or a star witness, and every cricket's rate is the one that
-  src/cooling.stet gives for its place. In the middle of a spill, that follows Newton's and Dolbear's
-  laws as given above. How warmth fades with distance, and adds up, is only tested.
+  src/cooling.stet gives for its place. In the middle of a spill, that follows the rules for cooling
+  and chirping under "The model". How warmth fades with distance, and adds up, is only tested.
 - (5) The route starts at the first spill, takes in the others in order, and ends at the last.
 - (7) Every puzzle has a screen door, swing, roller skate, dog, rake, hammock and hydrangea.
-- (10) The age that's chosen for the key's examples is no spill's. That the printed examples are
-  about that age is only tested.
-- (12) The latest spill is one, two or three minutes old, the spills are two to four minutes apart,
-  and none is older than 18 minutes. That the chart is drawn from 1 to 18 is only tested.
+- (10) No spill has the age that's chosen for the key's examples.
+- (12) The latest spill is one, two or three minutes old, each spill comes two to four minutes after
+  the one before, and none is older than 18 minutes.
 
 **Checked on every run.** Nothing that fails is printed. It's proved that no puzzle skips these
 checks, and that passing them means this:
-- (1) There are six to eight spills, and the chart's bars for their ages rank in the order of events.
+- (1) There are six to eight spills, and each has a higher bar on the key's chart than the one before.
   Each heavy number is its spill's bar.
-- (8) Each star witness works back to its spill's bar, with no tie, whether a second share is rounded
-  up, rounded down or left as a fraction.
-- (3, 9) Each share is within half a chirp of src/cooling.stet, and no spill without a share warms a
-  star witness. The empty spills and second shares are as many as the grade calls for, the first
-  spill isn't empty, and a second share comes from a spill with a heavy number.
-- (10) At grades 5 and 6, some spill's heavy number or star witness is faster than the next spill's.
-  Forgetting a second share gives another bar.
-- (2) Each spill has a contour ring to itself, whose points are all at least 15 inches from it. No
-  ring is without a spill. The house, an object or the frame may hide part of a ring.
-- (2) Each spill is more than twice as near to a point of its own object, or its label, as to the
-  steps or any other object's box. That those points and boxes fit the drawings is only tested.
-- (4) The route touches no wall or railing, even between its points.
-- (5) From one spill to the next, the route keeps out of a box around each other spill. That the
-  boxes hold the lettered discs is only tested.
+- (8) Working back from a star witness gives its spill's bar, with no tie, whether a second share is
+  rounded up, rounded down or left as a fraction.
+- (3, 9) Each share is within half a chirp of the model, and a star witness is warmed only by spills
+  that it has a share of. The empty spills and second shares are as many as the grade calls for, the
+  first spill isn't empty, and a second share comes from a spill with a heavy number.
+- (10) At grades 5 and 6, just sorting the heavy numbers and the star witnesses' numbers gives a wrong
+  order. Forgetting a second share gives a wrong bar. Guessing from the tints isn't ruled out.
+- (2) Each spill has a contour ring to itself, whose points are all at least 15 inches from it, and
+  every ring has a spill in it. The house, an object or the frame may hide most of a ring. That the
+  rings lie where the model puts them is only tested.
+- (2) Each spill is more than twice as near to its own object, or that object's label, as to the steps
+  or any other object. This is measured to points and boxes that stand for the drawings, and their
+  fit is only tested.
+- (4) The route touches no wall or railing anywhere along its length.
+- (5) From one spill to the next, the route keeps out of a box around each of the other spills. That
+  the boxes hold the answer map's lettered discs is only tested. Away from the steps, two legs of the
+  route may run together.
 
 **Only tested.** Two scripts read 273 pages, at all three grades, and see nothing but the SVG.
 - (1 to 5, 7 to 10, 12, 13) test/pupil.py works the model out from the key's words and scale bar, and
@@ -87,5 +92,5 @@ checks, and that passing them means this:
 - The page prints on one sheet of Letter, A4 or A5. test/print.sh tries that in Chromium alone.
 - The steps are the only way off the porch, and a new run gives a new house.
 - At least four titles and four openings come up.
-- A fair draft turns up. It usually takes under a tenth of a second. At grade 6 it can take a second
-  or two.
+- A fair draft turns up. It usually takes under a tenth of a second. At grade 6 it can take a few
+  seconds.
