@@ -45,3 +45,45 @@ One small bug. I found no wrong rate, time or order, no route through a wall, an
 - test/pupil.py refuses `--seed 3354009020` with "the tint is wrong at (132.0, 168.0)". That point is
   under the contour's own stroke, and is 0.61 of a chirp off where the script allows 0.6. It was the
   only refusal in the 9,000, but a long run of the pupil may meet another.
+
+## 2027-01-07, at adafed1
+No new bug. The code hasn't changed since the review above, so its bug is still open.
+
+### What I tried
+- 30,000 new pages: cases 10001 to 20000, at each grade. None panicked, none repeated another's
+  objects in the same places, and none took 2 seconds. The figures below are from these.
+- Things that neither the scripts nor the last review measure. No wall or frame cuts off a piece of
+  the outermost tint so that it looks like a false patch. Sorting the printed numbers never gives the
+  right list of objects, even with the two visits to one thing swapped. On 3,000 of the pages, no leg
+  doubles back over its own dots for much more than a foot.
+- How the ages, endings and answers are spread, and what one part of a page gives away about another.
+- The pupil and the proofreader on 2,000 of the pages that have side steps. All passed.
+- The scale of Chromium's PDF, a pupil's copy in gray, and a page in DejaVu with `textLength` kept.
+- Odd seeds (`+9`, `009`, `0x10`, empty), repeated options, `--out --no-answers`, a closed output, and
+  saving to a pipe, a folder, a dangling link, a private file, and names that are 255 bytes or not UTF-8.
+
+### For the owner to decide
+- **The oldest spills nearly always have the same ages.** The first is 18 minutes old, the chart's
+  last bar, on 81% of pages. Half the pages have eight blanks, and on 73% of those the first five
+  spills are 18, 16, 14, 12 and 10 minutes old. In `--seed 4000000123 --grade 6`, two of those five
+  are empty, so a pupil who knows the habit has both missing rates, and need only tell which is
+  which. No rule forbids it, but it's the last ticket's complaint at the other end of the chart.
+- **The printed page is very small for a child.** On Letter, at Chromium's default margins, a grade 6
+  page has the chart's numbers at 4.7 points, the key's laws and the shares at 5.4, and blanks 11 mm
+  long. By the same scaling, grade 4 has 5.5 points, 6.4 points and 13 mm. It does fit one sheet, and
+  SPEC.md asks for small print only in the answers. Should rule 6 set a least size on paper?
+- **One exercise can answer the next.** In `--seed 10041 --no-answers`, exercise 3 asks for the time
+  "when Father reached the hydrangea", and exercise 4 is "Father blames the hydrangea. Do the crickets
+  place a spill there?" That happens on 659 pages, or 2%. Does rule 11 cover it?
+- **The only shrill cricket may not be in the latest spill.** When the latest is empty, the spill
+  before it still gets shrill marks if it's 3 or 4 minutes old, as in `--seed 10003 --grade 5`. That's
+  1,682 of the 20,000 harder pages. SPEC.md says "the latest is still shrilling", and the key doesn't
+  explain the marks. The numbers are right, and it may be a fair trap.
+- **The key's example can look like one of the page's own witnesses.** In `--seed 10023 --grade 6`,
+  "a witness with a share of 1/3 reads 78", which gives 7 minutes. The milk bottles' witness also has
+  1/3 and reads 78, but has a second line, and gives 8. That's 26 of the 10,000 pages at grade 6.
+
+### Not bugs
+- NOTES.md says that the example's age is "no guide" to the spills' ages, but it's a weak one. An age
+  from 4 to 12 that's next to it has a spill 64% of the time, and any other 38%. That comes of using
+  an age that no spill has.
