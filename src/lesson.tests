@@ -126,3 +126,16 @@ test "an empty latest spill can work back to three minutes" {
   expect missing_rates(made).answer
     == "e. hydrangea: 99 − 60 = 39, and 60 + 3 × 39 = 177. The nearest bar is 177, or 3 minutes."
 }
+
+// How many of the questions name the thing that Father blames, or none if he blames nothing.
+fn mentions_of_accused(set: [Exercise]) -> Int? {
+  accused = try Kind.all.first_where(kind => {
+    set.any(exercise => exercise.question.starts_with("Father blames the {kind.label}."))
+  })
+
+  set.count(exercise => exercise.question.contains(accused.label))
+}
+
+test "in case 10041, no other exercise names the thing that Father blames" {
+  expect mentions_of_accused(exercises(puzzle.invent(10041, :fourth))) is none | some(1)
+}
