@@ -139,3 +139,12 @@ fn mentions_of_accused(set: [Exercise]) -> Int? {
 test "in case 10041, no other exercise names the thing that Father blames" {
   expect mentions_of_accused(exercises(puzzle.invent(10041, :fourth))) is none | some(1)
 }
+
+test "the thing that Father blames is named in no other exercise, whether he's right or wrong" {
+  sets = List.filled_by(200, seed => exercises(Puzzle { ..evening(), seed: u32(seed) }))
+  expect sets.all(set => mentions_of_accused(set) is none | some(1))
+
+  answers = sets.flat_map(set => set.map(exercise => exercise.answer))
+  expect answers.count(answer => answer.starts_with("Yes. But who")) >= 25
+  expect answers.count(answer => answer.starts_with("No. Father owes")) >= 25
+}

@@ -125,6 +125,9 @@ def check(exercises, answers, found):
             method(answer, found, *names)
         except (AssertionError, ValueError) as error:
             raise AssertionError(f"the map doesn't answer {question!r} with {answer!r}") from error
+        if method is blame:
+            naming = [other for other in questions if names[0] in objects_in(other, found)]
+            assert naming == [question], f"one of these gives away the other: {naming}"
         kinds.append((method.__name__, answer.startswith("Yes") if method in YES_OR_NO else None))
     assert [name for name, _ in kinds[:2]] == ["whole_route", "why_twice"]
     assert (kinds[2][0] == "missing_rates") == any(found.workings)
