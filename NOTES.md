@@ -34,6 +34,8 @@ None.
     bar, which is 18 minutes.
 13. Every rate and time in the answers agrees with the map and the chart. The caption gives the time
     of the count, and a spill's time is that less its age.
+14. No exercise gives away the yes-or-no answer. The thing that Father blames is named in no other
+    question on the page. He's sometimes right and sometimes wrong.
 
 ## Other rules
 - The map settles the order and each spill's object, and not the way that Father walked between

@@ -17,12 +17,21 @@ pub fn exercises(puzzle: Puzzle) -> List<Exercise> {
   (question, answer) = pick(edit rng, mishaps.discussions)
   var set: List<Exercise> = [whole_route(edit rng, puzzle), why_twice(edit rng, puzzle)]
   if puzzle.grade != :fourth { set.push(missing_rates(puzzle)) }
-  set + [
+  set.extend([
     if rng.chance(0.5) { what_time(edit rng, puzzle) } else { how_long(puzzle) },
-    if rng.chance(0.5) { blame(edit rng, puzzle) } else { testimony(edit rng, puzzle) },
     if rng.chance(0.5) { use_of_steps(puzzle) } else { whereabouts(puzzle) },
     Exercise { question: "For discussion: {question}", answer },
-  ]
+  ])
+
+  // This one is written last, so that it can avoid what the others give away.
+  yes_or_no = if rng.chance(0.5) {
+    blame(edit rng, puzzle, set)
+  } else {
+    testimony(edit rng, puzzle)
+  }
+
+  set.insert(set.size - 2, yes_or_no)
+  set
 }
 
 // Returns the positions of the two stops that are at the same thing.
@@ -118,15 +127,16 @@ fn how_long(puzzle: Puzzle) -> Exercise {
   }
 }
 
-fn blame(edit rng: Rng, puzzle: Puzzle) -> Exercise {
+fn blame(edit rng: Rng, puzzle: Puzzle, others: [Exercise]) -> Exercise {
   visited = puzzle.stops.map(stop => stop.kind)
+  guilty = single_visits(puzzle.stops).map(stop => stop.kind)
   innocent = puzzle.things.map(thing => thing.kind).filter(kind => not visited.has(kind))
   is_just = rng.chance(0.4)
-  accused: Kind = if is_just {
-    pick(edit rng, single_visits(puzzle.stops)).kind
-  } else {
-    pick(edit rng, innocent)
-  }
+  suspects = if is_just { guilty } else { innocent }
+  accused = pick(
+    edit rng,
+    suspects.filter(kind => not others.any(other => other.question.contains(kind.label))),
+  )
 
   Exercise {
     question: "Father blames the {accused.label}. Do the crickets place a spill there?",

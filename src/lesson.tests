@@ -54,7 +54,7 @@ test "questions that pick a thing answer for that thing" {
   time = what_time(edit rng, evening())
   expect time.answer.starts_with(if time.question.contains("skate") { "7:57" } else { "8:04" })
 
-  accusation = blame(edit rng, evening())
+  accusation = blame(edit rng, evening(), [])
   is_guilty = accusation.question.contains("skate") or accusation.question.contains("hydrangea")
   expect accusation.answer.starts_with(if is_guilty { "Yes." } else { "No." })
 
