@@ -1,5 +1,6 @@
 import ./cooling { Spill, Weather }
 import ./geometry { Point }
+import ./grade { Grade }
 import ./house
 import ./stars { Share, Star }
 
@@ -147,4 +148,17 @@ test "the thing that Father blames is named in no other exercise, whether he's r
   answers = sets.flat_map(set => set.map(exercise => exercise.answer))
   expect answers.count(answer => answer.starts_with("Yes. But who")) >= 25
   expect answers.count(answer => answer.starts_with("No. Father owes")) >= 25
+}
+
+// The answer to the yes-or-no question for the same trip, with this case number and grade.
+fn says_yes(seed: Int, level: Grade) -> Bool {
+  set = exercises(Puzzle { ..evening(), seed: u32(seed), grade: level })
+  set[set.size - 3].answer.starts_with("Yes")
+}
+
+test "two grades of a case agree on the yes-or-no answer about half the time" {
+  (easier, harder) =
+    each((Grade.fourth, Grade.fifth), (Grade.fourth, Grade.sixth), (Grade.fifth, Grade.sixth))
+  agreements = List.filled_by(300, k => says_yes(k + 1, easier) == says_yes(k + 1, harder))
+  expect 120 <= agreements.count(agrees => agrees) <= 180
 }
