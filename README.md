@@ -88,7 +88,7 @@ checks, and that passing them means this:
 - (11) test/copies.py compares the two copies of 20 pages at each grade. They differ only at the foot,
   and the pupil's foot is the same for every case.
 - At each grade, each of the latest spill's three ages comes up in at least 70 of cases 1 to 300.
-  test/late_count.py tallies them.
+  test/guesser.py tallies them.
 - The page prints on one sheet of Letter, A4 or A5. test/print.sh tries that in Chromium alone.
 - The steps are the only way off the porch, and a new run gives a new house.
 - At least four titles and four openings come up.

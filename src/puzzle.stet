@@ -4,6 +4,7 @@ import ./arrows { Arrow }
 import ./contours { Ring }
 import ./cooling { Breeze, Spill, Weather }
 import ./crickets { Cricket }
+import ./dice
 import ./geometry { Point }
 import ./grade { Grade }
 import ./house { House }
@@ -89,8 +90,7 @@ pub fn invent(seed: u32, grade: Grade) -> Puzzle {
   claim route.takes_in(result.path, result.places(), route.markers_at(result.places()))
   claim route.never_touches(result.path, result.house.barriers())
 
-  // Each grade gets its own evening, or an easier page would give away a harder one.
-  var rng = random.new(Int(seed) + (Int(grade) << 32))
+  var rng = dice.for_page(seed, grade, :evening)
 
   // The plot is kept from draft to draft, or most pages would get the one that's easiest to fit.
   plot = trip.choose_plot(edit rng)

@@ -1,0 +1,58 @@
+#!/usr/bin/env python3
+"""Tallies the answers in cases 1 to 300, so that a pupil can't do well by guessing or by copying."""
+import re
+from collections import Counter, namedtuple
+from concurrent.futures import ProcessPoolExecutor
+from functools import partial
+from itertools import combinations
+
+from homework import numbered_items
+from pages import check_case, classed
+from pupil import read_chart
+
+# The ages are the spills', oldest first. `asks` is the first two words of the yes-or-no question.
+Answers = namedtuple("Answers", "ages asks verdict excuse discussion")
+
+
+def read_answers(page):
+    """The ages go by the rates in answer 1. The pupil checks those against the map."""
+    chart = read_chart(classed(page, "key")[0])
+    questions, answers = (numbered_items(classed(page, name)[0]) for name in ["exercises", "answers"])
+    blanks, _ = answers[0].split(" At ", 1)
+    return Answers(ages=[chart[int(rate)] for rate in re.findall(r"\d+", blanks)],
+                   asks=re.match(r"Father (blames|states)", questions[-3])[0],
+                   verdict=re.match(r"Yes|No", answers[-3])[0],
+                   excuse=answers[1].split("The second time")[0],
+                   discussion=answers[-1])
+
+
+def check_latest_ages(grade, trips):
+    latest = Counter(ages[-1] for ages in trips)
+    assert latest.keys() == {1, 2, 3} and min(latest.values()) >= 70, f"grade {grade}: {latest}"
+
+    # The longest trip and the latest count only just fit on the chart together.
+    firsts = {ages[0] for ages in trips if len(ages) == 8 and ages[-1] == 3}
+    assert firsts and firsts <= {17, 18}, f"grade {grade}: {firsts}"
+
+
+def check_copying(books):
+    """Two grades of one case give the same answer about as often as two different cases do."""
+    pairs = [pair for easier, harder in combinations(books, 2) for pair in zip(easier, harder)]
+    strangers = [pair for easier, harder in combinations(books, 2) for pair in zip(easier, harder[1:])]
+    for name in Answers._fields:
+        copied, by_luck = (sum(getattr(a, name) == getattr(b, name) for a, b in some) / len(some)
+                           for some in [pairs, strangers])
+        assert abs(copied - by_luck) < 0.08, f"{name}: {copied:.0%} agree, and {by_luck:.0%} by luck"
+
+    alike = [a.verdict == b.verdict for a, b in pairs if a.asks == b.asks and len(a.ages) == len(b.ages)]
+    assert 0.38 < sum(alike) / len(alike) < 0.62, f"{sum(alike)} of {len(alike)} verdicts agree"
+
+
+if __name__ == "__main__":
+    with ProcessPoolExecutor(4) as pool:
+        books = {grade: list(pool.map(partial(check_case, read_answers),
+                                      [(seed, grade) for seed in range(1, 301)]))
+                 for grade in [4, 5, 6]}
+    for grade, book in books.items():
+        check_latest_ages(grade, [answers.ages for answers in book])
+    check_copying(books.values())
