@@ -36,6 +36,8 @@ None.
     of the count, and a spill's time is that less its age.
 14. No exercise gives away the yes-or-no answer. The thing that Father blames is named in no other
     question on the page. He's sometimes right and sometimes wrong.
+15. No answer at one grade is a guide to the same case at another. Their yes-or-no answers agree
+    about half the time.
 
 ## Other rules
 - The map settles the order and each spill's object, and not the way that Father walked between
@@ -62,5 +64,5 @@ None.
 - Walls and railings stop Father, but not warmth.
 - A ring so small that its cricket or splash would cover it isn't drawn.
 - The colors are mustard, avocado and brown, with their tints, on cream paper.
-- Each grade has its own porch for a case number, so an easier page doesn't give away a harder one.
+- Each grade has its own porch, exercises, jokes, title and opening for a case number.
 - A case number and a grade give the same page until the program is changed.

@@ -1,5 +1,6 @@
 // Writes the exercises and their answers from what really happened.
 import random { Rng }
+import ./dice
 import ./household { pick }
 import ./mishaps
 import ./puzzle { Puzzle }
@@ -13,7 +14,7 @@ pub const blanks_per_row = 4
 
 // The first exercise always asks for the order of events.
 pub fn exercises(puzzle: Puzzle) -> List<Exercise> {
-  var rng = random.stream(puzzle.seed, 1)
+  var rng = dice.for_page(puzzle.seed, puzzle.grade, :lesson)
   (question, answer) = pick(edit rng, mishaps.discussions)
   var set: List<Exercise> = [whole_route(edit rng, puzzle), why_twice(edit rng, puzzle)]
   if puzzle.grade != :fourth { set.push(missing_rates(puzzle)) }

@@ -1,6 +1,6 @@
 // Lays out the schoolbook page.
 import markup
-import random
+import ./dice
 import ./draw_map
 import ./geometry { Point, Rect, map_area }
 import ./grade { Grade }
@@ -73,7 +73,7 @@ pub fn render(puzzle: Puzzle, edition: Edition) -> Text {
 fn heading(puzzle: Puzzle) -> Html {
   right = page_width - margin
   banner = Style { face: :heading, size: 15, color: ink.cream }
-  var rng = random.stream(puzzle.seed, 2)
+  var rng = dice.for_page(puzzle.seed, puzzle.grade, :heading)
   title = pick(edit rng, openings.titles)
   var introduction = Column { left: margin, measure: map_area.width(), y: 128 }
   introduction.paragraph(pick(edit rng, openings.paragraphs(puzzle.household)), opening_style)
@@ -99,7 +99,7 @@ fn caption(puzzle: Puzzle) -> Html {
 }
 
 fn key_for(puzzle: Puzzle) -> Html {
-  var rng = random.stream(puzzle.seed, 3)
+  var rng = dice.for_page(puzzle.seed, puzzle.grade, :key)
   key.draw(puzzle.weather, puzzle.grade, key.choose_example_age(edit rng, puzzle.spills()))
 }
 
