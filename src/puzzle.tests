@@ -115,3 +115,19 @@ test "each grade has its empty spills, and their clues give the true minutes" {
     expect working.nearest_bar(puzzle.weather, rate) == puzzle.stops[star.own.spill].spill.age
   }
 }
+
+test "in case 2406 at grade 5, no two legs run together for more than five feet" {
+  puzzle = invent(2406, :fifth)
+  legs = route.legs(puzzle.path, puzzle.places())
+  for index, leg in legs {
+    for other in legs[..index] {
+      var paces_together = 0
+      for point in leg {
+        is_together = other.any(dot => dot.distance(point) < 10)
+          and puzzle.places().all(disc => disc.distance(point) > route.marker_radius)
+        paces_together = if is_together { paces_together + 1 } else { 0 }
+        expect paces_together <= 25
+      }
+    }
+  }
+}
