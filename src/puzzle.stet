@@ -89,6 +89,7 @@ pub fn invent(seed: u32, grade: Grade) -> Puzzle {
   claim result.ranks_in_order()
   claim route.takes_in(result.path, result.places(), route.markers_at(result.places()))
   claim route.never_touches(result.path, result.house.barriers())
+  claim route.keep_apart(route.legs(result.path, result.places()))
 
   var rng = dice.for_page(seed, grade, :evening)
 

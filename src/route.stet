@@ -53,6 +53,23 @@ spec fn gets_to(path: [Point], stops: [Point], markers: [Rect], stop: Int) -> Bo
   }
 }
 
+// Among any 25 paces in a row of one leg, there's one that's 14 units or more from every pace of
+// another. Five feet take at least 25 paces, and 14 is six inches with room for what lies between
+// paces and for their rounding.
+pub spec fn keep_apart(walked: [List<Point>]) -> Bool {
+  every one in 0..walked.size {
+    every other in 0..walked.size { one == other or parts_from(walked[one], walked[other]) }
+  }
+}
+
+spec fn parts_from(points: [Point], others: [Point]) -> Bool {
+  every end in 25..=points.size {
+    any i in end - 25..end {
+      every other in others { other.squared_distance(points[i]) >= 14 * 14 }
+    }
+  }
+}
+
 pub fn is_clear(path: [Point], barriers: [Rect]) -> Bool {
   claim if result { never_touches(path, barriers) }
 

@@ -11,6 +11,9 @@ from xml.etree import ElementTree
 SVG = "{http://www.w3.org/2000/svg}"
 USUAL_PAGE_COUNTS = {4: 150, 5: 60, 6: 60}
 
+# Cases and grades that readers have written in about, besides those that the counts take in.
+REPORTED_CASES = [(2406, 5), (10041, 4), (4000000123, 6)]
+
 
 def classed(node, name):
     return [child for child in node.iter() if child.get("class") == name]
@@ -67,6 +70,6 @@ def check_case(check, case):
 def check_each(check):
     """Returns what `check` says of each page. The script's argument can ask for more at each grade."""
     cases = [(seed, grade) for grade, usual in USUAL_PAGE_COUNTS.items()
-             for seed in [*range(max([usual, *map(int, sys.argv[1:])])), 2**32 - 1]]
+             for seed in [*range(max([usual, *map(int, sys.argv[1:])])), 2**32 - 1]] + REPORTED_CASES
     with ProcessPoolExecutor(4) as pool:
         return list(pool.map(partial(check_case, check), cases))

@@ -198,10 +198,10 @@ def follow_dots(answers):
     return "".join(letter for letter, _ in groupby(met))
 
 
-def read_legs(path, places):
-    """Returns points along the dots from each spill to the next."""
+def read_lines(path, places):
+    """Returns the corners of the dotted line from each spill to the next."""
     ends = [path.index(place) for place in places]
-    return [list(along(path[start:end + 1])) for start, end in zip(ends, ends[1:])]
+    return [path[start:end + 1] for start, end in zip(ends, ends[1:])]
 
 
 def check_tracks(legs, steps, pen):
@@ -216,6 +216,25 @@ def check_tracks(legs, steps, pen):
             assert not is_touching or length <= 50, f"the dots are knotted at {run[0]}"
 
 
+def distance_to_piece(point, start, end):
+    point, start, end = complex(*point), complex(*start), complex(*end)
+    way = min(max(((point - start) / (end - start)).real, 0), 1) if start != end else 0
+    return abs(start + way * (end - start) - point)
+
+
+def check_legs_apart(lines, discs, foot):
+    """Outside the discs, no leg stays within six inches of another for more than five feet."""
+    for line, other in permutations(lines, 2):
+        def is_together(point):
+            return (any(distance_to_piece(point, *piece) <= foot / 2 for piece in zip(other, other[1:]))
+                    and all(math.dist(point, (x, y)) > radius for x, y, radius in discs))
+
+        for together, run in groupby(along(line), key=is_together):
+            run = list(run)
+            feet = sum(map(math.dist, run, run[1:])) / foot
+            assert not together or feet <= 5, f"two legs run together for {feet:.0f} feet from {run[0]}"
+
+
 def check_arrowheads(answers, legs):
     """Each leg has one, which lies along it and points on toward the next letter."""
     for arrowhead, leg in zip(classed(answers, "arrowhead"), legs, strict=True):
@@ -227,7 +246,7 @@ def check_arrowheads(answers, legs):
         assert tail_at < tip_at, "an arrowhead points backward"
 
 
-def check_trajectory(figure, answers, places):
+def check_trajectory(figure, answers, places, foot):
     """Returns how many times the dotted line goes over the steps."""
     path = points(classed(answers, "trajectory")[0].get("points"))
     assert path[0] == places[0] and path[-1] == places[-1]
@@ -248,7 +267,10 @@ def check_trajectory(figure, answers, places):
         was_on_steps = is_on_steps
     assert crossings <= 4, f"Father takes the steps {crossings} times"
     pen = float(classed(answers, "trajectory")[0].get("stroke-width"))
-    legs = read_legs(path, places)
+    lines = read_lines(path, places)
+    legs = [list(along(line)) for line in lines]
+    discs = [numbers(tagged(stop, "circle")[0], "cx", "cy", "r") for stop in classed(answers, "stop")]
+    check_legs_apart(lines, discs, foot)
     check_tracks(legs, steps, pen)
     check_arrowheads(answers, legs)
     return crossings
@@ -315,7 +337,7 @@ def check_page(page):
 
     assert sorted(chart.values()) == list(range(1, 19)), "the chart doesn't run from 1 minute to 18"
     check_trip(route, ages, things)
-    crossings = check_trajectory(figure, answers, places)
+    crossings = check_trajectory(figure, answers, places, measure_foot(key))
 
     assert "rotate(180)" in answers.get("transform")
     height = float(page.get("height"))
