@@ -13,7 +13,8 @@ None.
 4. Father's route never passes through a wall or a railing.
 5. The answers at the foot of the page agree with the map. If I follow the dots, I meet each letter
    once, in order. Each leg has an arrowhead, clear of the discs. Father takes the steps four times
-   at most, each time on a visibly separate track.
+   at most, each time on a visibly separate track. Legs may cross, but outside the discs no two
+   stay within six inches of each other for more than five feet.
 6. I can read the page: no cricket hides another or an object, or is lost against the house, and no
    text runs out of its place. A cricket includes its number and its "zz" or shrill marks.
    Splashes, lines and shares hide no number, label or object, and none is hidden. On the answer

@@ -62,6 +62,12 @@ pub fn Point.distance(self, other: Point) -> Int {
   ((other.x - @x).pow(2) + (other.y - @y).pow(2)).isqrt()
 }
 
+// The same as `distance(other) < reach`, without the square root.
+pub fn Point.is_within(self, other: Point, reach: Size) -> Bool {
+  (dx, dy) = (other.x - @x, other.y - @y)
+  dx * dx + dy * dy < reach * reach
+}
+
 // The distance between the nearest points of two boxes, which is 0 if they touch.
 pub fn Rect.gap(self, other: Rect) -> Int {
   claim every a: Point, b: Point {

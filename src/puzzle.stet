@@ -89,7 +89,7 @@ pub fn invent(seed: u32, grade: Grade) -> Puzzle {
   claim result.ranks_in_order()
   claim route.takes_in(result.path, result.places(), route.markers_at(result.places()))
   claim route.never_touches(result.path, result.house.barriers())
-  claim route.keep_apart(route.legs(result.path, result.places()))
+  claim route.keep_apart(route.close_up(result.path, result.places()))
 
   var rng = dice.for_page(seed, grade, :evening)
 
@@ -147,6 +147,10 @@ fn draft(edit rng: Rng, seed: u32, grade: Grade, plot: Plot) -> Puzzle? {
     route.takes_in(puzzle.path, puzzle.places(), route.markers_at(puzzle.places()))
   }
 
+  claim if result is some(puzzle) {
+    route.keep_apart(route.close_up(puzzle.path, puzzle.places()))
+  }
+
   family = household.choose(edit rng)
   weather = Weather { air_degrees: rng.between(52, 62), breeze: pick(edit rng, Breeze.all) }
   home = house.build(edit rng)
@@ -163,7 +167,7 @@ fn draft(edit rng: Rng, seed: u32, grade: Grade, plot: Plot) -> Puzzle? {
   places = trip.places(stops)
   path = try route.through(places, obstacles, home.steps, tracks.lay(home, places))
   legs = route.legs(path, places)
-  if route.is_knotted(legs, home.steps) { return none }
+  if route.is_knotted(legs, home.steps) or route.is_tangled(path, places) { return none }
   arrowheads = try arrows.along(legs, route.markers_at(places) + home.drawn_parts())
 
   rings = contours.trace(weather, spills)

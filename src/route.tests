@@ -67,3 +67,32 @@ test "a leg that doubles back on top of another is a knot, whichever came first"
   pair = legs(hairpin, [hairpin[0], hairpin[2]]) + legs(straight, straight)
   expect is_knotted(pair, steps) and is_knotted(pair.reversed(), steps)
 }
+
+test "far from the steps, legs may cross or meet, but not run together for five feet" {
+  (start, turn) = (Point(100, 500), Point(400, 500))
+  across = [start, turn, Point(300, 400), Point(200, 600)]
+  expect not is_tangled(across, [start, turn, across[3]])
+
+  // The way back is this far from the way out, for this long.
+  for (apart, length, is_tangle) in [(10, 101, true), (10, 80, false), (11, 300, false)] {
+    (corner, y) = (400 - length, 500 + apart)
+    back = [start, turn, Point(400, y), Point(corner, y), Point(corner, 600)]
+    stops = [start, turn, back[4]]
+    expect is_tangled(back, stops) == is_tangle
+    expect is_tangled(back.reversed(), stops.reversed()) == is_tangle
+  }
+}
+
+// The claim goes by points along the legs, and this goes by the lines that they stand for.
+test "two lines that are six inches apart for just over five feet are a tangle, at any slope" {
+  (dx, dy) = each((101, 0), (97, 26), (87, 51), (80, 61), (71, 71), (12, 100), (-61, 80))
+  for x in -10..=10 {
+    for y in -10..=10 {
+      if x * x + y * y > 100 { continue }
+      ends = [Point(300, 300), Point(300 + dx, 300 + dy)]
+      one = close_up(ends, ends)
+      beside = ends.reversed().map(end => Point(end.x + x, end.y + y))
+      expect run_together(one + close_up(beside, beside), tangle_reach, tangle_points)
+    }
+  }
+}
