@@ -72,3 +72,9 @@ test "of eight spills whose latest is three minutes old, the first is 17 or 18" 
   firsts = List.filled_by(100, _ => ages_on_the_clock(edit rng, 8, 3)[0])
   expect firsts.all(age => age is 17 | 18)
 }
+
+test "long trips don't mostly begin 18, 16, 14, 12 and 10 minutes before the count" {
+  var rng = random.new(0)
+  trips = List.filled_by(300, k => ages_on_the_clock(edit rng, 8, 1 + k % 3))
+  expect trips.count(ages => ages[..5] == [18, 16, 14, 12, 10]) <= 50
+}
