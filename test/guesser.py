@@ -35,6 +35,27 @@ def check_latest_ages(grade, trips):
     assert firsts and firsts <= {17, 18}, f"grade {grade}: {firsts}"
 
 
+def check_older_ages(grade, trips):
+    """No first age or opening run is a good bet, and long gaps favor neither end of the trip."""
+    [(first, pages)] = Counter(ages[0] for ages in trips).most_common(1)
+    assert pages <= 120, f"grade {grade}: {pages} trips begin with {first}"
+    [(opening, pages)] = Counter(tuple(ages[:5]) for ages in trips).most_common(1)
+    assert pages <= 40, f"grade {grade}: {pages} trips begin with {opening}"
+
+    is_long = [[older - newer > 2 for older, newer in zip(ages, ages[1:])] for ages in trips]
+    early = sum(sum(gaps[:len(gaps) // 2]) for gaps in is_long)
+    late = sum(sum(gaps[::-1][:len(gaps) // 2]) for gaps in is_long)
+    assert 0.4 < early / (early + late) < 0.6, f"grade {grade}: {early} long gaps early, {late} late"
+
+
+def check_lengths(grade, trips):
+    """One trip in eight has six spills, three have seven, and four have eight."""
+    lengths = Counter(map(len, trips))
+    assert all(abs(lengths[spills] / len(trips) - eighths / 8) < leeway
+               for spills, eighths, leeway in [(6, 1, 0.05), (7, 3, 0.07), (8, 4, 0.07)]), (
+        f"grade {grade}: {lengths}")
+
+
 def check_copying(books):
     """Two grades of one case give the same answer about as often as two different cases do."""
     pairs = [pair for easier, harder in combinations(books, 2) for pair in zip(easier, harder)]
@@ -54,5 +75,6 @@ if __name__ == "__main__":
                                       [(seed, grade) for seed in range(1, 301)]))
                  for grade in [4, 5, 6]}
     for grade, book in books.items():
-        check_latest_ages(grade, [answers.ages for answers in book])
+        for check in [check_lengths, check_latest_ages, check_older_ages]:
+            check(grade, [answers.ages for answers in book])
     check_copying(books.values())
