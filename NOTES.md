@@ -44,7 +44,9 @@ None.
 - The map settles the order and each spill's object, and not the way that Father walked between
   them. The route in SPEC.md is an example: only the screen door is on every route.
 - A trip has six to eight spills, at least three of them on the porch. They're two to four minutes
-  apart.
+  apart. About one trip in eight has six, three have seven, and four have eight.
+- The oldest spills can't be guessed. At each grade, among cases 1 to 300, no age is the first on more
+  than 120 pages, and at most 40 begin with the same five. Longer gaps come early about as often as late.
 - At every grade, each of the latest spill's three ages comes up about as often as the others. The
   case number and the grade settle which.
 - The cricket in the latest spill, if it has one, wears shrill marks.

@@ -1,6 +1,6 @@
 // Decides what befell Father: where he spilled the soup, in what order, and when.
 import random { Rng }
-import ./cooling { Spill, Weather, max_age, min_minutes_apart }
+import ./cooling { Age, Spill, Weather, max_age, min_minutes_apart }
 import ./geometry { Point, Rect, map_area }
 import ./house { House }
 import ./household { pick }
@@ -29,13 +29,54 @@ pub const final_resting_places: List<Kind> = [
 // How many minutes after the latest spill the crickets are counted.
 pub type LatestAge = Int where 1 <= it <= 3
 
+// How many spills a trip has. Half of them have eight.
+type TripLength = Int where 6 <= it <= 8
+const trip_lengths: List<TripLength> = [6, 7, 7, 7, 8, 8, 8, 8]
+const max_minutes_apart = 4
+
+// The age of each spill, oldest first.
+pub type Timetable { ages: List<Age> }
+  claim 6 <= @ages.size <= 8 and 1 <= @ages[@ages.size - 1] <= 3
+  claim every k in 1..@ages.size { 2 <= @ages[k - 1] - @ages[k] <= 4 }
+  claim every age in @ages { age >= 1 }
+
 // The fixed points of the story.
-pub data Plot { revisited: Kind, ending: Kind, has_side_steps: Bool, latest_age: LatestAge }
+pub data Plot { revisited: Kind, ending: Kind, has_side_steps: Bool, timetable: Timetable }
 
 pub fn choose_plot(edit rng: Rng) -> Plot {
   revisited = pick(edit rng, worth_revisiting)
   ending = pick(edit rng, final_resting_places.filter(kind => kind != revisited))
-  Plot { revisited, ending, has_side_steps: rng.chance(0.2), latest_age: rng.between(1, 3) }
+  has_side_steps = rng.chance(0.2)
+  latest_age = rng.between(1, 3)
+  length = pick(edit rng, trip_lengths)
+  Plot {
+    revisited,
+    ending,
+    has_side_steps,
+    timetable: choose_timetable(edit rng, length, latest_age),
+  }
+}
+
+// The first spill is as likely to have one age as another, of those that fit on the chart. The
+// minutes that this leaves over go one at a time to any gap that has room.
+fn choose_timetable(edit rng: Rng, length: TripLength, latest_age: LatestAge) -> Timetable {
+  claim never panics
+  claim result.ages.size == length and result.ages.last() == latest_age
+
+  var ages: List<Age> =
+    List.filled_by(length, k => latest_age + min_minutes_apart * (length - 1 - k))
+  first_age = rng.between(ages[0], max_age)
+  while ages[0] < first_age {
+    invariant ages.size == length and ages[length - 1] == latest_age
+    invariant every k in 1..length { 2 <= ages[k - 1] - ages[k] <= 4 }
+    invariant every age in ages { 1 <= age <= ages[0] }
+
+    next = rng.between(1, length - 1)
+    if ages[next - 1] - ages[next] == max_minutes_apart { continue }
+    ages = List.filled_by(length, k => if k < next { ages[k] + 1 } else { ages[k] })
+  }
+
+  Timetable { ages }
 }
 
 // The farthest that a spill lands from the thing that caused it.
@@ -82,7 +123,7 @@ pub fn plan(
   others.retain(kind => not sites.any(site => site.kind == kind))
   rng.shuffle(edit others)
   if rng.chance(0.6) { others.sort_by(kind => kind is not :skate | :dog) }
-  count = rng.between(6, 8)
+  count = plot.timetable.ages.size
   for kind in others {
     invariant sites.size <= count
     invariant every site in sites { has_plain_owner(site.at, site.kind, house, things) }
@@ -94,7 +135,7 @@ pub fn plan(
   if sites.size < count or sites.count(site => house.is_on_porch(site.at)) < 3 { return none }
   sites.swap(3, count - 1)
   put_in_order(edit rng, edit sites, house)
-  put_on_the_clock(edit rng, sites, plot.latest_age)
+  put_on_the_clock(sites, plot.timetable)
 }
 
 fn find_site(
@@ -180,22 +221,14 @@ fn put_in_order(edit rng: Rng, edit sites: [Site], house: House) {
   }
 }
 
-// Works back from the latest spill, leaving room on the chart for the first.
-fn put_on_the_clock(edit rng: Rng, sites: [Site], latest_age: LatestAge) -> List<Stop> {
-  require 1 <= sites.size <= 8
+fn put_on_the_clock(sites: [Site], timetable: Timetable) -> List<Stop> {
+  require sites.size == timetable.ages.size
   claim never panics
-  claim result.size == sites.size
-  claim keep_time(result) and result.last()?.spill.age == latest_age
+  claim result.size == sites.size and keep_time(result)
   claim every stop in result { sites.has(Site { kind: stop.kind, at: stop.spill.at }) }
 
-  var stops = List<Stop>(), age: Int = latest_age
-  var spare_minutes = max_age - age - min_minutes_apart * (sites.size - 1)
-  for site in reverse sites {
-    stops.push(Stop { kind: site.kind, spill: Spill { at: site.at, age } })
-    dawdled = rng.between(0, min(spare_minutes, 2))
-    spare_minutes -= dawdled
-    age += min_minutes_apart + dawdled
-  }
-
-  stops.reversed()
+  List.filled_by(sites.size, k => Stop {
+    kind: sites[k].kind,
+    spill: Spill { at: sites[k].at, age: timetable.ages[k] },
+  })
 }

@@ -52,9 +52,10 @@ test "a spill doesn't belong to a thing if it's far off, near the steps or over 
   expect not plainly_belongs(Point(566, 374), by_the_porch, cottage, [by_the_porch])
 }
 
-fn ages_on_the_clock(edit rng: Rng, count: Int, latest_age: LatestAge) -> List<Int> {
+fn ages_on_the_clock(edit rng: Rng, count: TripLength, latest_age: LatestAge) -> List<Int> {
   sites = List.filled(count, Site { kind: :rake, at: Point(0, 0) })
-  put_on_the_clock(edit rng, sites, latest_age).map(stop => Int(stop.spill.age))
+  timetable = choose_timetable(edit rng, count, latest_age)
+  put_on_the_clock(sites, timetable).map(stop => Int(stop.spill.age))
 }
 
 test "spills are two to four minutes apart, and on the chart, however late the count is" (
