@@ -4,7 +4,7 @@ from xml.etree.ElementTree import tostring
 
 from ink import Box, around, shapes
 from pages import classed, printed, tagged, words
-from proofreader import MARGIN, boxes, check_apart, placed
+from proofreader import MARGIN, boxes, check_apart, placed, points_per_unit
 
 
 def check_copies(*options):
@@ -24,6 +24,9 @@ def check_copies(*options):
     check_apart([*placed(worksheet, "text")[:2], *rules, room], foot)
     assert words(worksheet).startswith("Name Date ") and len(rules) == 2
     assert room[1].bottom - room[1].top > 200, "there's no room for working"
+    units = (room[1].right - room[1].left) * (room[1].bottom - room[1].top)
+    square_inches = units * (points_per_unit(pupils) / 72) ** 2
+    assert square_inches > 7.3, "on Letter, the room for working is too small"
     return tostring(worksheet)
 
 

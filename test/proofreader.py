@@ -3,9 +3,15 @@
 from itertools import combinations
 
 from ink import Box, Ink, encloses, gap, grown, shapes, transformed
-from pages import SVG, check_each, classed, tagged, words
+from pages import SVG, check_each, classed, grade_of, numbers, tagged, words
 
 MARGIN = 70
+
+# What Chromium's default margins leave of a sheet of Letter, in points.
+PRINTABLE_WIDTH, PRINTABLE_HEIGHT = 555.75, 735.75
+
+# On Letter, in points, the answers' type and the width of their map may not fall below these.
+SMALLEST_ANSWERS = {4: (5.528, 151.06), 5: (4.950, 135.26), 6: (4.688, 128.10)}
 
 
 def check_apart(named_boxes, place, obstacles=()):
@@ -91,9 +97,41 @@ def check_lettering(page):
     check_apart([letter for letter in placed(answers, "text") if letter not in lines], answer_frame)
 
 
+def points_per_unit(page):
+    width, height = numbers(page, "width", "height")
+    return min(PRINTABLE_WIDTH / width, PRINTABLE_HEIGHT / height)
+
+
+def type_sizes(node):
+    """Returns the size and the words of each line of type, in the units of the node's parent."""
+    if node.tag == SVG + "text":
+        return [(float(node.get("font-size")), node.text)]
+    unit = transformed(node, Box(0, 0, 0, 1))
+    return [(size * (unit.bottom - unit.top), text) for child in node for size, text in type_sizes(child)]
+
+
+def smallest_above_foot(page):
+    """Returns the size in points on Letter, and the words."""
+    size, text = min(line for node in page if node.get("class") != "answers" for line in type_sizes(node))
+    return size * points_per_unit(page), text
+
+
+def check_print(page):
+    size, text = smallest_above_foot(page)
+    assert size >= 6, f"{text!r} prints at {size:.1f} points"
+
+    [answers] = classed(page, "answers")
+    least_type, least_width = SMALLEST_ANSWERS[grade_of(page)]
+    size, text = min(line for node in answers.findall(SVG + "text") for line in type_sizes(node))
+    assert size * points_per_unit(page) >= least_type, f"the answer {text!r} is too small"
+    frame = boxes(answers, "rect")[-1]
+    assert (frame.right - frame.left) * points_per_unit(page) >= least_width, "the answer map shrank"
+
+
 def check_page(page):
     check_maps(classed(page, "map")[0], classed(page, "answers")[0], Ink(page))
     check_lettering(page)
+    check_print(page)
 
 
 if __name__ == "__main__":

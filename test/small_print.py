@@ -6,6 +6,9 @@ import shutil
 import subprocess
 import zlib
 from pathlib import Path
+from xml.etree import ElementTree
+
+from proofreader import smallest_above_foot
 
 
 def print_on_letter(*options):
@@ -46,3 +49,7 @@ if __name__ == "__main__":
     for grade in [6, 5, 4]:
         sizes = list(upright_sizes(print_on_letter("--seed", 9, "--grade", grade)))
         assert len(sizes) > 100 and min(sizes) >= 6, f"grade {grade} has type of {min(sizes):.1f} points"
+
+        # The proofreader reads many more pages, so it has to measure them as the browser does.
+        expected, _ = smallest_above_foot(ElementTree.parse("page.svg").getroot())
+        assert abs(min(sizes) - expected) < 0.05, f"{min(sizes)} points in print, but {expected} by the SVG"
