@@ -39,6 +39,8 @@ None.
     question on the page. He's sometimes right and sometimes wrong.
 15. No answer at one grade is a guide to the same case at another. Their yes-or-no answers agree
     about half the time.
+16. The page prints on one sheet of Letter. At a browser's default margins, all type above the foot is
+    at least 6 points.
 
 ## Other rules
 - The map settles the order and each spill's object, and not the way that Father walked between
@@ -66,6 +68,10 @@ None.
 - At least one object on each map is innocent.
 - Walls and railings stop Father, but not warmth.
 - A ring so small that its cricket or splash would cover it isn't drawn.
+- The exercises, the key's text and the answers are each set in the largest size that fits, so the size
+  can differ from page to page.
+- On Letter, the answers are at least 5.5 points at grade 4 and 5 points at the others, and their map is
+  over 2 inches wide. The pupil's copy has about 9 square inches for working.
 - The colors are mustard, avocado and brown, with their tints, on cream paper.
 - Each grade has its own porch, exercises, jokes, title and opening for a case number.
 - A case number and a grade give the same page until the program is changed.

@@ -13,8 +13,9 @@ The crickets are counted one, two or three minutes after the latest spill, depen
     tmp/main --seed 9 --grade 6          # a harder page, with a different house
     tmp/main --seed 9 --no-answers       # the pupil's copy, with room for a name, date and working
 
-A browser prints the page on one sheet. A seed is from 0 to 4294967295. The exit code is 2 for a
-wrong option, and 1 if the page can't be written.
+A browser prints the page on one sheet. On Letter, the type above the foot is over 7 points at every
+grade. A seed is from 0 to 4294967295. The exit code is 2 for a wrong option, and 1 if the page can't
+be written.
 
 ## Grades
 - **4,** the default. Every spill has a heavy number in the middle.
@@ -22,8 +23,6 @@ wrong option, and 1 if the page can't be written.
   share of its warmth reaches that cricket. The pupil works back, and takes the chart's nearest bar.
 - **6.** Three or four spills are empty, and one or two star witnesses also get a share of a spill
   with a heavy number, which has to be subtracted first.
-
-The harder pages have a longer key, so they print about a tenth and a seventh smaller.
 
 ## The model
 A fresh spill is 40° F. warmer than the night air, and loses a tenth of what's left each minute.

@@ -142,7 +142,7 @@ fn number_and_mood(cricket: Cricket, is_in_spill: Bool, night_chirps: Int) -> Ht
   at = cricket.at
   style = Style {
     face: if is_in_spill { :bold } else { :roman },
-    size: if is_in_spill { 20 } else { 14 },
+    size: if is_in_spill { 20 } else { 16 },
     anchor: :middle,
   }
 

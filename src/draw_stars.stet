@@ -29,7 +29,7 @@ pub fn badge(at: Point, number: Str) -> Html {
       1.2,
     ),
     star(Point(at.x - 13, at.y - 17)),
-    typeset.line(number, Point(at.x + 7, at.y - 12), Style { size: 15, anchor: :middle }),
+    typeset.line(number, Point(at.x + 7, at.y - 11), Style { size: 16, anchor: :middle }),
   ])
 }
 

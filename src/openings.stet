@@ -10,7 +10,7 @@ pub const titles = [
   "Listening to Warm Places",
 ]
 
-// Each one has to fit in the three lines above the map.
+// Each one has to fit in the two lines above the map.
 pub fn paragraphs(household: Household) -> List<Text> {
   father = "Father {household.family}"
   pot = "a pot of hot {household.soup} soup"

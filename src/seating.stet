@@ -10,7 +10,7 @@ import ./typeset
 // The obstacles are all that's already drawn there: the house and the things.
 pub data Scene { weather: Weather, spills: List<Spill>, obstacles: List<Rect> }
 
-pub const share_size = 15
+pub const share_size = 16
 const splash_radius = 11
 const shortest_line = 18
 
@@ -138,7 +138,7 @@ fn label_places(from: Point, to: Point, parts: Parts) -> List<Point> {
 
 fn label_room(at: Point, parts: Parts) -> Rect {
   half_width = typeset.width("1/{parts}", share_size) / 2 + 2
-  Rect(at.x - half_width, at.y - 8, at.x + half_width, at.y + 7)
+  Rect(at.x - half_width, at.y - 9, at.x + half_width, at.y + 7)
 }
 
 fn points_along(from: Point, to: Point, apart: Int) -> List<Point> {

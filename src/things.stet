@@ -38,7 +38,7 @@ const on_some_maps: List<Kind> = [
   :bottles,
 ]
 
-pub const label_size = 15
+pub const label_size = 16
 
 // Outlines, and the paper that's cleared around a label, reach this far past a thing's size.
 const bleed = 2

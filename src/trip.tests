@@ -36,8 +36,8 @@ test "any other thing has to be twice as far from a spill, and half a foot more"
 test "a spill off a bare corner of a footprint is measured to the drawing" {
   rake = Thing { kind: :rake, at: Point(300, 500) }
 
-  // This is 12 from the footprint, and 32 from the head of the rake.
-  at = Point(362, rake.footprint().bottom + 12)
+  // This is 11 from the footprint, and 32 from the head of the rake.
+  at = Point(362, rake.footprint().bottom + 11)
   expect belongs_despite_dog(at, rake, 66)
   expect not belongs_despite_dog(at, rake, 63)
 }

@@ -13,6 +13,9 @@ pub table Face | family: Str | weight: Str | slant: Str {
 const serif = "Times New Roman,Liberation Serif,Times,serif"
 const sans = "Futura,Helvetica,Arial,Liberation Sans,sans-serif"
 
+// The sizes for text above the foot, largest first. On Letter they're 9.2 points down to 7.4.
+pub const reading_sizes: List<Int> = [20, 19, 18, 17, 16]
+
 pub type Anchor = start | middle | end
 
 pub data Style { face: Face = :roman, size: Int, color: Str = ink.brown, anchor: Anchor = :start }
@@ -84,10 +87,10 @@ pub fn line(text: Str, at: Point, style: Style) -> Html {
 pub data Column { left: Int, measure: Int, y: Int, content: Html = "" }
 
 // A line break in the text starts a new line.
-pub fn Column.paragraph(edit self, text: Str, style: Style, indent: Int = 0) {
-  for each_line in text.lines().flat_map(part => wrap(part, style.size, @measure - indent)) {
+pub fn Column.paragraph(edit self, text: Str, style: Style, inset: Int = 0) {
+  for each_line in text.lines().flat_map(part => wrap(part, style.size, @measure - inset)) {
     @y += leading(style)
-    @content.add(line(each_line, Point(@left + indent, @y), style))
+    @content.add(line(each_line, Point(@left + inset, @y), style))
   }
 
   @y += style.size / 3
@@ -96,7 +99,22 @@ pub fn Column.paragraph(edit self, text: Str, style: Style, indent: Int = 0) {
 pub fn Column.numbered(edit self, number: Int, text: Str, style: Style) {
   at = Point(@left, @y + leading(style))
   @content.add(line("{number}.", at, Style { ..style, face: :bold, color: ink.rust }))
-  @paragraph(text, style, indent: style.size * 4 / 3)
+  @paragraph(text, style, inset: indent(style.size))
+}
+
+// The room that's left for a paragraph's number.
+pub fn indent(size: Int) -> Int { size * 4 / 3 }
+
+// Sets a column in the largest of these sizes that ends by `bottom`.
+pub fn fitted(sizes: [Int], bottom: Int, set_in: fn(Int) -> Column) -> Column {
+  claim result.y <= bottom
+
+  for size in sizes {
+    column = set_in(size)
+    if column.y <= bottom { return column }
+  }
+
+  panic("the page leaves room for the smallest size")
 }
 
 fn leading(style: Style) -> Int { style.size * 5 / 4 }

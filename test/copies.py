@@ -2,9 +2,9 @@
 """Lays the pupil's copy beside the copy with answers. Only the foot of the page may differ."""
 from xml.etree.ElementTree import tostring
 
-from ink import Box, around, shapes
+from ink import around, shapes
 from pages import classed, printed, tagged, words
-from proofreader import MARGIN, boxes, check_apart, placed, points_per_unit
+from proofreader import check_apart, foot_of, placed, points_per_unit
 
 
 def check_copies(*options):
@@ -16,17 +16,14 @@ def check_copies(*options):
     assert tostring(teachers) == tostring(pupils), f"the copies of {options} differ"
     assert not any(classed(pupils, name) for name in ["answers", "trajectory", "stop", "arrowhead"])
 
-    key_frame = boxes(classed(pupils, "key")[0], "rect")[0]
-    foot = Box(MARGIN, key_frame.bottom + 20,
-               float(pupils.get("width")) - MARGIN, float(pupils.get("height")) - 20)
     rules = [("a line", around(shapes(rule))) for rule in tagged(worksheet, "path")]
     [room] = placed(worksheet, "rect")
-    check_apart([*placed(worksheet, "text")[:2], *rules, room], foot)
+    check_apart([*placed(worksheet, "text")[:2], *rules, room], foot_of(pupils))
     assert words(worksheet).startswith("Name Date ") and len(rules) == 2
     assert room[1].bottom - room[1].top > 200, "there's no room for working"
     units = (room[1].right - room[1].left) * (room[1].bottom - room[1].top)
     square_inches = units * (points_per_unit(pupils) / 72) ** 2
-    assert square_inches > 7.3, "on Letter, the room for working is too small"
+    assert square_inches > 7.8, "on Letter, the room for working is too small"
     return tostring(worksheet)
 
 

@@ -5,7 +5,7 @@ from itertools import combinations
 from ink import Box, Ink, encloses, gap, grown, shapes, transformed
 from pages import SVG, check_each, classed, grade_of, numbers, tagged, words
 
-MARGIN = 70
+MARGIN, END_MARGIN = 20, 8
 
 # What Chromium's default margins leave of a sheet of Letter, in points.
 PRINTABLE_WIDTH, PRINTABLE_HEIGHT = 555.75, 735.75
@@ -74,24 +74,41 @@ def boxes(node, *tags):
     return [box for tag in tags for _, box in placed(node, tag)]
 
 
+def within_margins(page):
+    width, height = numbers(page, "width", "height")
+    return Box(MARGIN, END_MARGIN, width - MARGIN, height - END_MARGIN)
+
+
+def foot_of(page):
+    key_bottom = max(box.bottom for box in boxes(classed(page, "key")[0], "rect"))
+    return within_margins(page)._replace(top=key_bottom + 20)
+
+
 def check_lettering(page):
     figure, key, exercises, answers = (
         classed(page, name)[0] for name in ["map", "key", "exercises", "answers"])
-    sheet = Box(MARGIN, 20, float(page.get("width")) - MARGIN, float(page.get("height")) - 20)
+    sheet = within_margins(page)
     frame = boxes(figure, "rect")[-1]
-    key_frame, _title_bar, *key_marks = boxes(key, "rect", "path")
+    narrow, wide, _title_bar, *key_marks = boxes(key, "rect", "path")
     answer_frame = boxes(answers, "rect")[-1]
 
     headings = [line for text in page.findall(SVG + "text") for line in placed(text, "text")]
-    check_apart(headings, sheet._replace(bottom=key_frame.top), [frame])
-    check_apart(placed(key, "text"), key_frame, key_marks)
+    check_apart(headings, sheet._replace(bottom=wide.top), [frame, narrow])
 
-    beside_key = key_frame._replace(left=key_frame.right, right=sheet.right)
+    # The key has a narrow box beside the map, and a wide one below that.
+    check_apart([("the map", frame), ("the key", narrow)], sheet._replace(bottom=wide.top))
+    assert encloses(sheet, wide)
+    in_key = placed(key, "text")
+    check_apart([line for line in in_key if line[1].top < wide.top], narrow, key_marks)
+    check_apart([line for line in in_key if line[1].top >= wide.top], wide, key_marks)
+    assert all(encloses(narrow, mark) or encloses(wide, mark) for mark in key_marks)
+
+    beside_key = wide._replace(left=sheet.left, right=wide.left)
     rules = boxes(exercises, "path")
     check_apart(placed(exercises, "text"), beside_key, rules)
     assert all(encloses(beside_key, rule) for rule in rules), "a blank runs out of its place"
 
-    below_key = sheet._replace(top=key_frame.bottom + 20)
+    below_key = foot_of(page)
     lines = [(text.text, transformed(answers, shapes(text)[0])) for text in answers.findall(SVG + "text")]
     check_apart([*lines, ("the answer map", answer_frame)], below_key)
     check_apart([letter for letter in placed(answers, "text") if letter not in lines], answer_frame)
@@ -118,7 +135,7 @@ def smallest_above_foot(page):
 
 def check_print(page):
     size, text = smallest_above_foot(page)
-    assert size >= 6, f"{text!r} prints at {size:.1f} points"
+    assert size >= 7, f"{text!r} prints at {size:.1f} points"
 
     [answers] = classed(page, "answers")
     least_type, least_width = SMALLEST_ANSWERS[grade_of(page)]

@@ -344,7 +344,7 @@ def check_page(page):
     turned_at = points(answers.get("transform"))[0][1]
     assert turned_at < height
     lowest = max(float(text.get("y")) for text in answers.findall(SVG + "text"))
-    key_bottom = points(key[0].get("transform"))[0][1] + float(tagged(key, "rect")[0].get("height"))
+    key_bottom = max(sum(numbers(rect, "y", "height")) for rect in tagged(key, "rect"))
     assert turned_at - lowest > key_bottom + 20, "the answers run into the key"
 
     found = homework.Findings(things, route, rates, ages, times, crossings, list(map(workings.get, places)))
