@@ -133,19 +133,20 @@ pub fn furnish(edit rng: Rng, house: House, needed: [Kind]) -> List<Thing>? {
 fn place(edit rng: Rng, kind: Kind, house: House, others: [Thing]) -> Thing? {
   claim if result is some(placed) { placed.kind == kind }
 
+  taken = others.map(other => other.footprint())
   var candidates = List<Thing>()
   for _ in 0..400 {
     thing = Thing { kind, at: map_area.random_point(edit rng) }
-    if fits(thing, house) and room_around(thing, others) >= aisle { candidates.push(thing) }
+    if fits(thing, house) and room_around(thing, taken) >= aisle { candidates.push(thing) }
     if candidates.size == 4 { break }
   }
 
-  candidates.max_by(thing => room_around(thing, others))
+  candidates.max_by(thing => room_around(thing, taken))
 }
 
-fn room_around(thing: Thing, others: [Thing]) -> Int {
-  gaps = others.map(other => other.footprint().gap(thing.footprint()))
-  gaps.min() else panic("the door is placed first")
+fn room_around(thing: Thing, taken: [Rect]) -> Int {
+  area = thing.footprint()
+  taken.map(other => other.gap(area)).min() else panic("the door is placed first")
 }
 
 fn fits(thing: Thing, house: House) -> Bool {
@@ -154,12 +155,20 @@ fn fits(thing: Thing, house: House) -> Bool {
     Rect(house.door.left - 30, house.door.bottom, house.door.right + 30, house.door.bottom + 90)
   if area.touches(doormat) or area.touches(house.steps.grown(50)) { return false }
 
-  is_on_porch = house.decks.any(deck => deck.encloses(area.grown(16)))
-  is_in_yard = map_area.encloses(area.grown(22))
-    and (house.walls() + house.decks).all(rect => not rect.touches(area.grown(30)))
   match thing.kind.habitat {
-    :porch => is_on_porch
-    :yard => is_in_yard
-    :anywhere => is_on_porch or is_in_yard
+    :porch => fits_on_porch(area, house)
+    :yard => fits_in_yard(area, house)
+    :anywhere => fits_on_porch(area, house) or fits_in_yard(area, house)
   }
+}
+
+fn fits_on_porch(area: Rect, house: House) -> Bool {
+  house.decks.any(deck => deck.encloses(area.grown(16)))
+}
+
+fn fits_in_yard(area: Rect, house: House) -> Bool {
+  around = area.grown(30)
+  map_area.encloses(area.grown(22))
+    and not house.decks.any(deck => deck.touches(around))
+    and not house.walls().any(wall => wall.touches(around))
 }
