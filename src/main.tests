@@ -76,3 +76,23 @@ test "the heavy numbers run from no older than 18 minutes to 1, 2 or 3" with sce
     expect extras.max() is some(144 | 130 | 117)
   })
 }
+
+// The pupil and the proofreader read these cases too.
+test "each case that was reported for its print, its guesses or its route saves its page"
+    with scenarios {
+  set_time_limit(120s)
+  with_tool(() => {
+    (options, caption) = each(
+      ("--seed 9 --grade 6", "(Case 9, grade 6.)"),
+      ("--seed 4000000123 --grade 6", "(Case 4000000123, grade 6.)"),
+      ("--seed 2 --grade 4", "(Case 2, grade 4.)"),
+      ("--seed 2 --grade 5", "(Case 2, grade 5.)"),
+      ("--seed 2 --grade 6", "(Case 2, grade 6.)"),
+      ("--seed 2406 --grade 5", "(Case 2406, grade 5.)"),
+      ("--seed 10041 --no-answers", "(Case 10041, grade 4.)"),
+    )
+
+    expect run_command("{options} --out page.svg") == CommandResult {}
+    expect read_file("page.svg") is some(saved) and saved.contains(caption)
+  })
+}
