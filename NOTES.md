@@ -47,13 +47,13 @@ None.
   them. The route in SPEC.md is an example: only the screen door is on every route.
 - A trip has six to eight spills, at least three of them on the porch. They're two to four minutes
   apart. About one trip in eight has six, three have seven, and four have eight.
-- The oldest spills can't be guessed. At each grade, among cases 1 to 300, no age is the first on more
+- The oldest spills' ages vary. At each grade, among cases 1 to 300, no age is the first on more
   than 120 pages, and at most 40 begin with the same five. Longer gaps come early about as often as late.
 - At every grade, each of the latest spill's three ages comes up about as often as the others. The
   case number and the grade settle which.
 - The cricket in the latest spill, if it has one, wears shrill marks.
 - The key's examples are about an age from 4 to 12 minutes that no spill on the page has. It's picked
-  at random, so that it's no guide to the ages that they do have.
+  at random from those.
 - Father visits exactly one thing twice, with another in between. It's the rake, the hammock or the
   garden hose, since only those are long enough for a patch at each end.
 - He ends at the hydrangea, the hammock, the wading pool, the wheelbarrow or the swing.

@@ -29,6 +29,14 @@ A fresh spill is 40° F. warmer than the night air, and loses a tenth of what's 
 Its warmth fades to nothing 9 feet downwind and 6 feet upwind, and overlapping patches add up. A
 cricket chirps 4 times a minute for each degree above 40. All of it is in src/cooling.stet.
 
+## Limits
+- The tints may hint at the order.
+- The text of the pupil's file may hint at the ending, though it states no answer.
+- Shrill marks go by rate, so an earlier spill may wear them.
+- The key's example is about an age that no spill has, which is a slight hint. Its reading may happen
+  to match a witness's.
+- A viewer has to honor the widths given for text (SVG's `textLength`).
+
 ## How sure it is
 The program drafts puzzles until one passes its checks. The proofs are about the puzzle that
 `invent` returns (src/puzzle.stet). Drawing it, and writing the key, the exercises and their answers,
@@ -58,7 +66,7 @@ checks, and that passing them means this:
   that it has a share of. The empty spills and second shares are as many as the grade calls for, the
   first spill isn't empty, and a second share comes from a spill with a heavy number.
 - (10) At grades 5 and 6, just sorting the heavy numbers and the star witnesses' numbers gives a wrong
-  order. Forgetting a second share gives a wrong bar. Guessing from the tints isn't ruled out.
+  order. Forgetting a second share gives a wrong bar.
 - (2) Each spill has a contour ring to itself, whose points are all at least 15 inches from it, and
   every ring has a spill in it. The house, an object or the frame may hide most of a ring. That the
   rings lie where the model puts them is only tested.
@@ -67,29 +75,41 @@ checks, and that passing them means this:
   fit is only tested.
 - (4) The route touches no wall or railing anywhere along its length.
 - (5) From one spill to the next, the route keeps out of a box around each of the other spills. That
-  the boxes hold the answer map's lettered discs is only tested. Away from the steps, two legs of the
-  route may run together.
+  the boxes hold the answer map's lettered discs is only tested.
+- (5) No two legs run together for more than five feet. That's measured at points a twentieth of a foot
+  apart at most: of any 100 in a row on one leg, one is over six inches from all of another leg's. That
+  those points follow the dotted line is only tested.
 
-**Only tested.** Two scripts read 273 pages, at all three grades, and see nothing but the SVG.
-- (1 to 5, 7 to 10, 12, 13) test/pupil.py works the model out from the key's words and scale bar, and
+**Only tested.** Two scripts read 276 pages, at all three grades, and see nothing but the SVG.
+- (1 to 5, 7 to 10, 12 to 14) test/pupil.py works the model out from the key's words and scale bar, and
   compares the crickets, contours, shares and chart with it. It solves the map from the printed
   numbers and shares, and measures each spill to the drawings. The key's examples have to be about
   none of them, and a cricket in the latest has to be the fastest, with shrill marks.
   Then it checks the heavy numbers, the blanks, and the answer map, whose dots have to meet each
   letter once, in order, with an arrowhead on each leg and at most four separate tracks on the steps.
-  It works every exercise but the one for discussion, and compares the facts in each answer.
-- (6) test/proofreader.py works out where the ink falls. No cricket, with its number and marks,
+  Outside the discs, no two legs may stay within six inches for more than five feet.
+  It works every exercise but the one for discussion, and compares the facts in each answer. The thing
+  that Father blames has to be named in no other question.
+- (6, 16) test/proofreader.py works out where the ink falls. No cricket, with its number and marks,
   meets another, an object, the house or the frame, and nor does a splash, a line or a share. On the
   answer map, no disc or arrowhead meets another, the house or the frame, and no dot meets the frame.
   No text leaves its place or runs into other text, and the label "screen door" has room around it.
-  The height of letters is estimated. Their width is set by SVG's `textLength`, so a viewer that
-  ignores that isn't covered.
+  The height of letters is estimated, and their width is the one that the page gives.
+  It works out the size of all type on Letter, which has to be 7 points or more above the foot, and
+  holds the answers and their map to a least size.
+- (16) test/small_print.py prints one case at each grade on Letter, and measures the type in the PDF.
+  It tries Chromium alone.
 - (11) test/copies.py compares the two copies of 20 pages at each grade. They differ only at the foot,
-  and the pupil's foot is the same for every case.
-- At each grade, each of the latest spill's three ages comes up in at least 70 of cases 1 to 300.
-  test/guesser.py tallies them.
+  and the pupil's foot is the same for every case, with room for working.
+- (15) test/guesser.py tallies cases 1 to 300. Two grades of a case agree on the yes-or-no answer about
+  half the time, and on the ages, Father's first excuse and the answer for discussion about as often as
+  two different cases do. The compiler lets only src/dice.stet seed a generator, and that mixes in the
+  grade.
+- It also tallies the ages at each grade. Each of the latest spill's three comes up at least 70 times.
+  No age is the first more than 120 times, no five begin more than 40 trips, and long gaps come early
+  about as often as late. Trips have six, seven and eight spills in about the shares in NOTES.md.
 - The page prints on one sheet of Letter, A4 or A5. test/print.sh tries that in Chromium alone.
 - The steps are the only way off the porch, and a new run gives a new house.
 - At least four titles and four openings come up.
-- A fair draft turns up. It usually takes under a tenth of a second. At grade 6 it can take a few
-  seconds.
+- A fair draft turns up. It usually takes about a tenth of a second or less. At grade 6 it can take
+  several seconds.
