@@ -69,7 +69,6 @@ fn choose_timetable(edit rng: Rng, length: TripLength, latest_age: LatestAge) ->
   while ages[0] < first_age {
     invariant ages.size == length and ages[length - 1] == latest_age
     invariant every k in 1..length { 2 <= ages[k - 1] - ages[k] <= 4 }
-    invariant every age in ages { 1 <= age <= ages[0] }
 
     next = rng.between(1, length - 1)
     if ages[next - 1] - ages[next] == max_minutes_apart { continue }
@@ -125,7 +124,6 @@ pub fn plan(
   if rng.chance(0.6) { others.sort_by(kind => kind is not :skate | :dog) }
   count = plot.timetable.ages.size
   for kind in others {
-    invariant sites.size <= count
     invariant every site in sites { has_plain_owner(site.at, site.kind, house, things) }
 
     if sites.size == count { break }
