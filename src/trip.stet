@@ -223,6 +223,7 @@ fn put_on_the_clock(sites: [Site], timetable: Timetable) -> List<Stop> {
   require sites.size == timetable.ages.size
   claim never panics
   claim result.size == sites.size and keep_time(result)
+  claim every k in 0..result.size { result[k].spill.age == timetable.ages[k] }
   claim every stop in result { sites.has(Site { kind: stop.kind, at: stop.spill.at }) }
 
   List.filled_by(sites.size, k => Stop {
