@@ -96,3 +96,33 @@ test "two lines that are six inches apart for just over five feet are a tangle, 
     }
   }
 }
+
+// The pupil found this in case 612, at grade 5.
+test "two legs that cross twice at a corner, and only just part between, are a tangle" {
+  out = [
+    (219, 442),
+    (203, 455),
+    (195, 473),
+    (192, 491),
+    (195, 509),
+    (203, 527),
+    (220, 537),
+    (271, 562),
+    (431, 627),
+  ]
+  back = [
+    (433, 574),
+    (267, 535),
+    (229, 536),
+    (209, 538),
+    (190, 540),
+    (196, 520),
+    (199, 501),
+    (200, 481),
+    (197, 462),
+    (192, 445),
+    (183, 427),
+  ]
+  path = out.map(((x, y)) => Point(x, y)) + back.map(((x, y)) => Point(x, y))
+  expect is_tangled(path, [path[0], Point(431, 627), path[path.size - 1]])
+}
