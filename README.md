@@ -77,7 +77,7 @@ checks, and that passing them means this:
 - (5) From one spill to the next, the route keeps out of a box around each of the other spills. That
   the boxes hold the answer map's lettered discs is only tested.
 - (5) No two legs run together for more than five feet. That's measured at points a twentieth of a foot
-  apart at most: of any 100 in a row on one leg, one is over six inches from all of another leg's. That
+  apart at most: of any 100 in a row on one leg, one is over seven inches from all of another leg's. That
   those points follow the dotted line is only tested.
 
 **Only tested.** Two scripts read 276 pages, at all three grades, and see nothing but the SVG.

@@ -18,10 +18,10 @@ const longest_crossing = 48
 const pace = 4
 
 // Anywhere, two legs may be within six inches for five feet at most. That's measured close up, in
-// tenths of a unit, so that few fair routes are refused. Six inches is then 100, and the reach has
-// 3 more for what lies between the points and for their rounding.
+// tenths of a unit, so that few fair routes are refused. Six inches is then 100. The reach is more,
+// since legs that only just part, and meet again at once, still look like one.
 const zoom = 10
-const tangle_reach = 103
+const tangle_reach = 120
 const tangle_points = 5 * units_per_foot
 
 // On the answer map, a lettered disc marks each stop.
@@ -61,11 +61,11 @@ spec fn gets_to(path: [Point], stops: [Point], markers: [Rect], stop: Int) -> Bo
 }
 
 // Close up, any 100 points in a row of one leg, which span five feet at most, include one that's
-// over six inches from all of another leg's.
+// over seven inches from all of another leg's.
 pub spec fn keep_apart(close: [List<Point>]) -> Bool {
   every one in 0..close.size {
     every other in 0..close.size {
-      one == other or parts_from(close[one], close[other], 103, 100)
+      one == other or parts_from(close[one], close[other], 120, 100)
     }
   }
 }

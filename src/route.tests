@@ -74,7 +74,7 @@ test "far from the steps, legs may cross or meet, but not run together for five 
   expect not is_tangled(across, [start, turn, across[3]])
 
   // The way back is this far from the way out, for this long.
-  for (apart, length, is_tangle) in [(10, 101, true), (10, 80, false), (11, 300, false)] {
+  for (apart, length, is_tangle) in [(10, 101, true), (10, 80, false), (12, 300, false)] {
     (corner, y) = (400 - length, 500 + apart)
     back = [start, turn, Point(400, y), Point(corner, y), Point(corner, 600)]
     stops = [start, turn, back[4]]
