@@ -62,6 +62,7 @@ fn link_crossings(samples: [Int], level: Int) -> Map<Crossing, Crossing> {
   for row in 0..rows - 1 {
     for first in row * columns..(row + 1) * columns - 1 {
       corners = [first, first + 1, first + columns + 1, first + columns]
+      if corners.all(corner => samples[corner] < level) { continue }
       for i in 0..4 {
         if samples[corners[i]] >= level or samples[corners[(i + 1) % 4]] < level { continue }
 

@@ -209,7 +209,8 @@ fn shortest_way(
   obstacles: [Rect],
 ) -> List<Point>? {
   if is_clear([start, end], obstacles) { return [] }
-  places: List<Point> = [start, end] + turning_places
+  reachable = turning_places.filter(place => not obstacles.any(obstacle => obstacle.has(place)))
+  places: List<Point> = [start, end] + reachable
   var sight_lines = List<(Int, Int)>(), lengths = List<u32>()
   for to in 0..places.size {
     for from in 0..to {
