@@ -1,5 +1,5 @@
 // These tests run the real main on a simulated machine.
-import server/scenarios { CommandResult, read_file, run_command }
+import server/scenarios { CommandResult, read_file, run_command, write_file }
 
 fn with_tool(scene: fn()) { scenarios.run(main, autostart: false, files: [], scene) }
 
@@ -13,19 +13,72 @@ test "a seed repeats its page, whether it's printed or saved" with scenarios {
   })
 }
 
+test "the caption gives the case number and the grade that repeat the page" with scenarios {
+  set_time_limit(120s)
+  with_tool(() => {
+    (options, caption) = each(
+      ("--seed 2 --grade 4", "(Case 2, grade 4.)"),
+      ("--seed 2 --grade 5", "(Case 2, grade 5.)"),
+      ("--seed 2 --grade 6", "(Case 2, grade 6.)"),
+      ("--seed 9 --grade 6", "(Case 9, grade 6.)"),
+      ("--seed 2406 --grade 5", "(Case 2406, grade 5.)"),
+      ("--seed 10041 --no-answers", "(Case 10041, grade 4.)"),
+      ("--seed 4000000123 --grade 6", "(Case 4000000123, grade 6.)"),
+      ("--seed 4294967295 --grade 6 --no-answers", "(Case 4294967295, grade 6.)"),
+    )
+
+    expect run_command("{options} --out page.svg") == CommandResult {}
+    saved = read_file("page.svg") else panic("it was saved")
+    expect saved.contains(caption)
+    expect saved.contains("ANSWERS") != options.contains("--no-answers")
+  })
+}
+
+test "saving a page replaces all that was in the file" with scenarios {
+  with_tool(() => {
+    write_file("old.svg", "last week's page\n")
+    expect run_command("-s 9 --grade 5 -o old.svg") == CommandResult {}
+    expect read_file("old.svg") == run_command("-s 9 --grade 5").stdout
+  })
+}
+
 test "each run without a seed gives a new page" with scenarios {
   with_tool(() => { expect run_command("").stdout != run_command("").stdout })
 }
 
-test "a bad seed, or a file that can't be saved, is reported" with scenarios {
+test "a wrong option is named, and no file is written" with scenarios {
   with_tool(() => {
-    for seed in ["soup", "-1", "4294967296"] {
-      refused = run_command("--seed {seed}")
-      expect refused.exit_code == 2 and refused.stdout == "" and refused.stderr.contains("--seed")
-    }
+    (options, named) = each(
+      ("--seed soup", "--seed"),
+      ("--seed -1", "--seed"),
+      ("--seed 4294967296", "--seed"),
+      ("--seed", "--seed"),
+      ("--grade 3 --out kept.svg", "--grade"),
+      ("--soup", "--soup"),
+      ("page.svg", "operands"),
+    )
 
-    unsaved = run_command("-o missing/page.svg")
-    expect unsaved.exit_code == 1 and unsaved.stderr.contains("no such file or folder")
+    write_file("kept.svg", "last week's page\n")
+    refused = run_command(options)
+    expect refused.exit_code == 2 and refused.stdout == "" and refused.stderr.contains(named)
+    expect read_file("kept.svg") == "last week's page\n" and read_file("page.svg") is none
+  })
+}
+
+test "a grade that isn't 4, 5 or 6 is a wrong option" with scenarios {
+  with_tool(() => {
+    refused = run_command("--grade {each("3", "7", "hard")}{each("", " -o page.svg")}")
+    expect refused.exit_code == 2 and refused.stdout == "" and refused.stderr.contains("--grade")
+    expect read_file("page.svg") is none
+  })
+}
+
+test "a file that can't be saved is reported" with scenarios {
+  with_tool(() => {
+    unsaved = run_command(each("-o missing/page.svg", "--seed 9 --out missing/page.svg"))
+    expect unsaved.exit_code == 1 and unsaved.stdout == "" and read_file("missing/page.svg") is none
+    expect unsaved.stderr.contains("missing/page.svg")
+    expect unsaved.stderr.contains("no such file or folder")
   })
 }
 
@@ -48,14 +101,6 @@ test "the default is grade 4, which has no splash or share" with scenarios {
   })
 }
 
-test "a grade that isn't 4, 5 or 6 is a wrong option" with scenarios {
-  with_tool(() => {
-    refused = run_command("--grade {each("3", "7", "hard")}{each("", " -o page.svg")}")
-    expect refused.exit_code == 2 and refused.stdout == "" and refused.stderr.contains("--grade")
-    expect read_file("page.svg") is none
-  })
-}
-
 // The rates that the map prints in heavy type, less that of a cricket in the cold.
 fn heavy_extras(svg: Str) -> List<Int> {
   (_, some(air)) = svg.cut_text("a cricket in it chirps ") else panic("the key gives that rate")
@@ -74,25 +119,5 @@ test "the heavy numbers run from no older than 18 minutes to 1, 2 or 3" with sce
     extras = heavy_extras(read_file("page.svg") else panic("it was saved"))
     expect 6 <= extras.size <= 8 and extras.all(extra => extra >= 24)
     expect extras.max() is some(144 | 130 | 117)
-  })
-}
-
-// The pupil and the proofreader read these cases too.
-test "each case that was reported for its print, its guesses or its route saves its page"
-    with scenarios {
-  set_time_limit(120s)
-  with_tool(() => {
-    (options, caption) = each(
-      ("--seed 9 --grade 6", "(Case 9, grade 6.)"),
-      ("--seed 4000000123 --grade 6", "(Case 4000000123, grade 6.)"),
-      ("--seed 2 --grade 4", "(Case 2, grade 4.)"),
-      ("--seed 2 --grade 5", "(Case 2, grade 5.)"),
-      ("--seed 2 --grade 6", "(Case 2, grade 6.)"),
-      ("--seed 2406 --grade 5", "(Case 2406, grade 5.)"),
-      ("--seed 10041 --no-answers", "(Case 10041, grade 4.)"),
-    )
-
-    expect run_command("{options} --out page.svg") == CommandResult {}
-    expect read_file("page.svg") is some(saved) and saved.contains(caption)
   })
 }
