@@ -1,4 +1,5 @@
-// All that's left to chance on a page. Only this module may make a generator (see package.stet).
+// Makes a page's random generators, and picks with them. Other modules draw from a generator, but
+// only this one may make one (see package.stet).
 import random { Rng }
 import ./grade { Grade }
 
@@ -9,3 +10,5 @@ pub type Part = evening | lesson | heading | key
 pub fn for_page(seed: u32, grade: Grade, part: Part) -> Rng {
   random.stream(Int(seed) + (Int(grade) << 32), Int(part))
 }
+
+pub fn pick<T: Copy>(edit rng: Rng, choices: [T]) -> T { choices[rng.below(choices.size)] }

@@ -1,6 +1,7 @@
 // Lays out a house front. The house stands along the top of the map, the porch lies below it, and
 // one flight of steps is the only way from the porch to the yard.
 import random { Rng }
+import ./dice { pick }
 import ./geometry { Point, Rect }
 
 pub const front_wall_y = 132
@@ -68,7 +69,7 @@ pub fn House.from_the_steps(self, point: Point) -> (Int, Int) {
 }
 
 pub fn build(edit rng: Rng) -> House {
-  shape = Shape.all[rng.below(Shape.all.size)]
+  shape = pick(edit rng, Shape.all)
   left = rng.between(30, 130)
   porch_left = left + match shape {
     :plain => rng.between(0, 50)

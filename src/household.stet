@@ -1,5 +1,6 @@
 // Whose porch it is, what was in the pot, and when the crickets were counted.
 import random { Rng }
+import ./dice { pick }
 
 // `counted` is in minutes past seven in the evening.
 pub data Household { family: Str, soup: Str, counted: Int }
@@ -13,8 +14,6 @@ pub const soups = [
   "split pea", "cream of mushroom", "navy bean", "tomato", "oxtail", "chicken noodle",
   "cream of celery", "beef barley", "alphabet", "lentil", "turkey rice", "mock turtle",
 ]
-
-pub fn pick<T: Copy>(edit rng: Rng, choices: [T]) -> T { choices[rng.below(choices.size)] }
 
 pub fn choose(edit rng: Rng) -> Household {
   Household {

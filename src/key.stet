@@ -3,10 +3,10 @@ import markup
 import random { Rng }
 import ./contours
 import ./cooling { Age, Parts, Spill, Weather, chirps_per_degree, fresh_degrees, max_age }
+import ./dice { pick }
 import ./draw_stars
 import ./geometry { Point, Rect, units_per_foot }
 import ./grade { Grade }
-import ./household { pick }
 import ./ink
 import ./typeset { Column, Style }
 import ./working { Clue, Neighbor }

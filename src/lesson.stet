@@ -1,7 +1,6 @@
 // Writes the exercises and their answers from what really happened.
 import random { Rng }
-import ./dice
-import ./household { pick }
+import ./dice { pick }
 import ./mishaps
 import ./puzzle { Puzzle }
 import ./things { Kind }

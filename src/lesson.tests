@@ -2,6 +2,7 @@ import ./cooling { Spill, Weather }
 import ./geometry { Point }
 import ./grade { Grade }
 import ./house
+import ./household
 import ./stars { Share, Star }
 
 // An evening on a real house, with a trip that's written by hand.

@@ -1,10 +1,9 @@
 // Lays out the schoolbook page.
 import markup
-import ./dice
+import ./dice { pick }
 import ./draw_map
 import ./geometry { Point, Rect, map_area }
 import ./grade { Grade }
-import ./household { pick }
 import ./ink
 import ./key
 import ./lesson { Exercise, blanks_per_row }

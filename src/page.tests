@@ -1,6 +1,7 @@
 import random
 import ./cooling
 import ./grade { Grade }
+import ./household
 import ./things
 
 test "the exercises and the answers stay in their places" (seed: u32, level: Grade) {

@@ -4,11 +4,11 @@ import ./arrows { Arrow }
 import ./contours { Ring }
 import ./cooling { Breeze, Spill, Weather }
 import ./crickets { Cricket }
-import ./dice
+import ./dice { pick }
 import ./geometry { Point }
 import ./grade { Grade }
 import ./house { House }
-import ./household { Household, pick }
+import ./household { Household }
 import ./route
 import ./seating { Scene }
 import ./stars { Star }

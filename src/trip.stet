@@ -1,9 +1,9 @@
 // Decides what befell Father: where he spilled the soup, in what order, and when.
 import random { Rng }
 import ./cooling { Age, Spill, Weather, max_age, min_minutes_apart }
+import ./dice { pick }
 import ./geometry { Point, Rect, map_area }
 import ./house { House }
-import ./household { pick }
 import ./route
 import ./things { Kind, Thing }
 import ./tracks
