@@ -6,13 +6,22 @@ import ./geometry { Point, Rect, map_area }
 import ./house { House }
 import ./stars { Star, witness_of }
 import ./things { Thing }
-import ./trip { cricket_room, has_room_for_cricket }
 
 pub data Cricket { at: Point, rate: Int }
 
 // Crickets on lines of one rate keep this far apart, and those in the cold likewise.
 const spacing = 150
 const tries_in_the_cold = 20
+
+// The room that a cricket at this point takes up, with its number and its marks of mood.
+pub fn cricket_room(at: Point) -> Rect { Rect(at.x - 23, at.y - 26, at.x + 23, at.y + 10) }
+
+pub fn has_room_for_cricket(at: Point, house: House, things: [Thing]) -> Bool {
+  room = cricket_room(at)
+  map_area.encloses(room.grown(8))
+    and not house.drawn_parts().any(part => part.touches(room))
+    and not things.any(thing => thing.footprint().touches(room))
+}
 
 // Returns a cricket for each spill, in the same order, and then the bystanders.
 pub fn listen(

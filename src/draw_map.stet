@@ -8,10 +8,9 @@ import ./draw_stars
 import ./geometry { Point, map_area }
 import ./house { House }
 import ./ink
+import ./markers { marker_radius, stop_letter }
 import ./puzzle { Puzzle }
-import ./route
 import ./things { Thing, label_size }
-import ./trip { stop_letter }
 import ./typeset { Style }
 
 const label_style = Style { face: :italic, size: label_size, anchor: :middle }
@@ -66,7 +65,7 @@ fn stop_markers(puzzle: Puzzle) -> List<Html> {
     at = stop.spill.at
     letter = typeset.line(stop_letter(index), Point(at.x, at.y + 10), style)
     markers.push("""
-      <g class="stop"><circle cx="{at.x}" cy="{at.y}" r="{route.marker_radius}" fill="{ink.mustard}" stroke="{ink.brown}" stroke-width="3"/>{letter}</g>
+      <g class="stop"><circle cx="{at.x}" cy="{at.y}" r="{marker_radius}" fill="{ink.mustard}" stroke="{ink.brown}" stroke-width="3"/>{letter}</g>
 
       """)
   }

@@ -1,11 +1,12 @@
 // Writes the exercises and their answers from what really happened.
 import random { Rng }
 import ./dice { pick }
+import ./markers { stop_letter }
 import ./mishaps
 import ./puzzle { Puzzle }
 import ./things { Kind }
 import ./tracks
-import ./trip { Stop, stop_letter }
+import ./trip { Stop }
 
 pub data Exercise { question: Text, answer: Text }
 

@@ -7,9 +7,9 @@ import ./grade { Grade }
 import ./ink
 import ./key
 import ./lesson { Exercise, blanks_per_row }
+import ./markers { stop_letter }
 import ./openings
 import ./puzzle { Puzzle }
-import ./trip
 import ./typeset { Column, Style }
 
 const art: Html = embed "art.svg"
@@ -140,7 +140,7 @@ fn add_blanks(edit column: Column, count: Int, size: Int) {
   for index in 0..count {
     if index % blanks_per_row == 0 { column.y += 26 }
     x = column.left + indent + index % blanks_per_row * width
-    label = "{trip.stop_letter(index)}."
+    label = "{stop_letter(index)}."
     letter = typeset.line(label, Point(x, column.y), Style { face: :italic, size })
     rule = ink.stroke("M{x + size} {column.y + 2}H{x + width - 6}", ink.brown, 0.8)
     column.content.add(ink.group("blank", "{letter}{rule}"))

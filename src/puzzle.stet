@@ -9,6 +9,7 @@ import ./geometry { Point }
 import ./grade { Grade }
 import ./house { House }
 import ./household { Household }
+import ./markers { markers_at }
 import ./route
 import ./seating { Scene }
 import ./stars { Star }
@@ -87,7 +88,7 @@ pub fn invent(seed: u32, grade: Grade) -> Puzzle {
   claim grade == :fourth or stars.defeat_sorting(result.stars, result.weather, result.spills())
   claim result.has_true_heavy_numbers()
   claim result.ranks_in_order()
-  claim route.takes_in(result.path, result.places(), route.markers_at(result.places()))
+  claim route.takes_in(result.path, result.places(), markers_at(result.places()))
   claim route.never_touches(result.path, result.house.barriers())
   claim route.keep_apart(route.close_up(result.path, result.places()))
 
@@ -144,7 +145,7 @@ fn draft(edit rng: Rng, seed: u32, grade: Grade, plot: Plot) -> Puzzle? {
   claim if result is some(puzzle) { things.has_the_usual_suspects(puzzle.things) }
   claim if result is some(puzzle) { 6 <= puzzle.stops.size <= 8 and puzzle.has_plain_owners() }
   claim if result is some(puzzle) {
-    route.takes_in(puzzle.path, puzzle.places(), route.markers_at(puzzle.places()))
+    route.takes_in(puzzle.path, puzzle.places(), markers_at(puzzle.places()))
   }
 
   claim if result is some(puzzle) {
@@ -168,7 +169,7 @@ fn draft(edit rng: Rng, seed: u32, grade: Grade, plot: Plot) -> Puzzle? {
   path = try route.through(places, obstacles, home.steps, tracks.lay(home, places))
   legs = route.legs(path, places)
   if route.is_knotted(legs, home.steps) or route.is_tangled(path, places) { return none }
-  arrowheads = try arrows.along(legs, route.markers_at(places) + home.drawn_parts())
+  arrowheads = try arrows.along(legs, markers_at(places) + home.drawn_parts())
 
   rings = contours.trace(weather, spills)
   reserved = seating.rooms(witnesses)

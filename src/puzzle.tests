@@ -78,9 +78,9 @@ test "no cricket hides another or a thing, and each bystander labels a line or t
   puzzle = invent(seed, level)
   taken = puzzle.house.barriers() + puzzle.things.map(thing => thing.footprint())
   for index, cricket in puzzle.crickets {
-    room = trip.cricket_room(cricket.at)
+    room = crickets.cricket_room(cricket.at)
     expect geometry.map_area.encloses(room) and not taken.any(area => area.touches(room))
-    expect not puzzle.crickets[..index].any(other => trip.cricket_room(other.at).touches(room))
+    expect not puzzle.crickets[..index].any(other => crickets.cricket_room(other.at).touches(room))
   }
 
   bystanders = puzzle.crickets[puzzle.stops.size..]
@@ -96,7 +96,7 @@ test "no cricket hides another or a thing, and each bystander labels a line or t
 
 test "a disc on the answer map isn't on a railing or the frame" {
   puzzle = invent(each(9, 13), :fourth)
-  for marker in route.markers_at(puzzle.places()) {
+  for marker in markers_at(puzzle.places()) {
     expect not puzzle.house.railings.any(railing => railing.touches(marker))
     expect geometry.map_area.encloses(marker)
   }
@@ -124,7 +124,7 @@ test "in case 2406 at grade 5, no two legs run together for more than five feet"
       var paces_together = 0
       for point in leg {
         is_together = other.any(dot => dot.distance(point) < 10)
-          and puzzle.places().all(disc => disc.distance(point) > route.marker_radius)
+          and puzzle.places().all(disc => disc.distance(point) > markers.marker_radius)
         paces_together = if is_together { paces_together + 1 } else { 0 }
         expect paces_together <= 25
       }

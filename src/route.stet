@@ -1,6 +1,7 @@
 // Finds the way that Father went from each spill to the next.
 import graph { Network }
 import ./geometry { Point, Rect, map_area, units_per_foot }
+import ./markers { markers_at }
 import ./tracks { Track }
 
 // How far he keeps from whatever he goes around, and how wide he takes its corners.
@@ -23,13 +24,6 @@ const pace = 4
 const zoom = 10
 const tangle_reach = 120
 const tangle_points = 5 * units_per_foot
-
-// On the answer map, a lettered disc marks each stop.
-pub const marker_radius = 21
-
-// The room that a stop's disc takes up, with its outline.
-pub fn marker_room(stop: Point) -> Rect { stop.rect().grown(marker_radius + 2) }
-pub fn markers_at(stops: [Point]) -> List<Rect> { stops.map(stop => marker_room(stop)) }
 
 // No part of the path, at its points or between them, touches a barrier.
 pub spec fn never_touches(path: [Point], barriers: [Rect]) -> Bool {

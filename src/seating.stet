@@ -1,10 +1,10 @@
 // Chooses the empty spills, and finds room on the map for their star witnesses, lines and shares.
 import random { Rng }
 import ./cooling { Parts, Spill, Weather }
+import ./crickets { cricket_room }
 import ./geometry { Point, Rect, map_area }
 import ./grade { Grade }
 import ./stars { Share, Star, most_own_parts }
-import ./trip { cricket_room }
 import ./typeset
 
 // The obstacles are all that's already drawn there: the house and the things.

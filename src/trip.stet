@@ -1,10 +1,11 @@
 // Decides what befell Father: where he spilled the soup, in what order, and when.
 import random { Rng }
 import ./cooling { Age, Spill, Weather, max_age, min_minutes_apart }
+import ./crickets { has_room_for_cricket }
 import ./dice { pick }
-import ./geometry { Point, Rect, map_area }
+import ./geometry { Point, Rect }
 import ./house { House }
-import ./route
+import ./markers { has_room_for_marker }
 import ./things { Kind, Thing }
 import ./tracks
 
@@ -84,12 +85,6 @@ const splash = 34
 pub fn spills(stops: [Stop]) -> List<Spill> { stops.map(stop => stop.spill) }
 pub fn places(stops: [Stop]) -> List<Point> { stops.map(stop => stop.spill.at) }
 
-// Stops are lettered, so that they aren't mixed up with the exercises or the crickets.
-pub fn stop_letter(index: Int) -> Text { "{Char(u8('a') + u8(index))}" }
-
-// The room that a cricket at this point takes up, with its number and its marks of mood.
-pub fn cricket_room(at: Point) -> Rect { Rect(at.x - 23, at.y - 26, at.x + 23, at.y + 10) }
-
 // The latest spill is one to three minutes old, each is two to four minutes after the one before,
 // and the chart has a bar for every one.
 pub spec fn keep_time(stops: [Stop]) -> Bool {
@@ -158,19 +153,6 @@ fn find_site(
   }
 
   none
-}
-
-pub fn has_room_for_cricket(at: Point, house: House, things: [Thing]) -> Bool {
-  room = cricket_room(at)
-  map_area.encloses(room.grown(8))
-    and not house.drawn_parts().any(part => part.touches(room))
-    and not things.any(thing => thing.footprint().touches(room))
-}
-
-// On the answer map, a disc that lay on a railing would look like a way through it.
-fn has_room_for_marker(at: Point, house: House) -> Bool {
-  room = route.marker_room(at)
-  map_area.encloses(room.grown(2)) and not house.drawn_parts().any(part => part.touches(room))
 }
 
 // The spill is more than twice as near to some ink of a thing of this kind as it is to any part of
