@@ -1,15 +1,11 @@
 // The one model behind every number on the map. The page's key explains it to the reader.
 import ./geometry { Point }
+import ./timetable { Age, max_age, min_minutes_apart }
 
 // Warmth is how much warmer a spot is than the night air, in millionths of a degree Fahrenheit.
 pub const degree = 1_000_000
 pub const fresh_degrees = 40
 pub const chirps_per_degree = 4
-pub const max_age = 18
-pub const min_minutes_apart = 2
-
-// Whole minutes since a spill.
-pub type Age = Int where 0 <= it <= max_age
 
 pub data Spill { at: Point, age: Age }
 

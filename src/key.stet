@@ -2,12 +2,13 @@
 import markup
 import random { Rng }
 import ./contours
-import ./cooling { Age, Parts, Spill, Weather, chirps_per_degree, fresh_degrees, max_age }
+import ./cooling { Parts, Spill, Weather, chirps_per_degree, fresh_degrees }
 import ./dice { pick }
 import ./draw_stars
 import ./geometry { Point, Rect, units_per_foot }
 import ./grade { Grade }
 import ./ink
+import ./timetable { Age, max_age }
 import ./typeset { Column, Style }
 import ./working { Clue, Neighbor }
 

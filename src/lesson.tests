@@ -3,6 +3,7 @@ import ./geometry { Point }
 import ./grade { Grade }
 import ./house
 import ./household
+import ./plot
 import ./stars { Share, Star }
 
 // An evening on a real house, with a trip that's written by hand.
@@ -66,7 +67,7 @@ test "questions that pick a thing answer for that thing" {
 }
 
 test "every final resting place has its ending" {
-  expect trip.final_resting_places.all(kind => mishaps.ending(kind).contains(kind.label))
+  expect plot.final_resting_places.all(kind => mishaps.ending(kind).contains(kind.label))
 }
 
 test "answer 2 names where Father had just been, whatever it was" {

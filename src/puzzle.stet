@@ -10,12 +10,13 @@ import ./grade { Grade }
 import ./house { House }
 import ./household { Household }
 import ./markers { markers_at }
+import ./plot { Plot, choose_plot }
 import ./route
 import ./seating { Scene }
 import ./stars { Star }
 import ./things { Thing }
 import ./tracks
-import ./trip { Plot, Stop }
+import ./trip { Stop }
 
 pub data Puzzle {
   seed: u32,
@@ -95,7 +96,7 @@ pub fn invent(seed: u32, grade: Grade) -> Puzzle {
   var rng = dice.for_page(seed, grade, :evening)
 
   // The plot is kept from draft to draft, or most pages would get the one that's easiest to fit.
-  plot = trip.choose_plot(edit rng)
+  plot = choose_plot(edit rng)
   loop {
     puzzle = draft(edit rng, seed, grade, plot) else continue
     if not puzzle.is_fair() { continue }

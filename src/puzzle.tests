@@ -10,7 +10,7 @@ test "Father starts at the door, visits one thing twice, and ends somewhere that
   kinds = stops.map(stop => stop.kind)
   expect 6 <= stops.size <= 8
   expect stops.count(stop => puzzle.house.is_on_porch(stop.spill.at)) >= 3
-  expect kinds[0] == :door and trip.final_resting_places.has(kinds[kinds.size - 1])
+  expect kinds[0] == :door and plot.final_resting_places.has(kinds[kinds.size - 1])
   expect Set.of(kinds).size == stops.size - 1
   expect kinds.all(
     kind => kind is :rake | :hammock | :hose or kinds.count(other => other == kind) == 1
@@ -25,7 +25,7 @@ test "every shape of house comes up, and every thing gets its turn" {
   expect puzzles.count(puzzle => puzzle.house.decks.size == 2) >= 24
   expect puzzles.count(puzzle => puzzle.house.has_side_steps()) >= 16
   expect Set.of(puzzles.map(puzzle => puzzle.house.decks[0])).size == 160
-  for ending in trip.final_resting_places {
+  for ending in plot.final_resting_places {
     expect 8 <= puzzles.count(puzzle => puzzle.stops.last()?.kind == ending) <= 72
   }
 

@@ -1,12 +1,13 @@
 // Decides what befell Father: where he spilled the soup, in what order, and when.
 import random { Rng }
-import ./cooling { Age, Spill, Weather, max_age, min_minutes_apart }
+import ./cooling { Spill, Weather }
 import ./crickets { has_room_for_cricket }
-import ./dice { pick }
 import ./geometry { Point, Rect }
 import ./house { House }
 import ./markers { has_room_for_marker }
+import ./plot { Plot }
 import ./things { Kind, Thing }
+import ./timetable { Timetable }
 import ./tracks
 
 // One spill, and the thing that caused it.
@@ -14,70 +15,6 @@ pub data Stop { kind: Kind, spill: Spill }
 
 // A place for a spill that has no time yet.
 data Site { kind: Kind, at: Point }
-
-// Only a long thing has room for a patch at each end. It's usually the rake.
-const worth_revisiting: List<Kind> = [:rake, :rake, :rake, :hammock, :hose]
-
-pub const final_resting_places: List<Kind> = [
-  :hydrangea,
-  :hydrangea,
-  :hammock,
-  :pool,
-  :wheelbarrow,
-  :swing,
-]
-
-// How many minutes after the latest spill the crickets are counted.
-pub type LatestAge = Int where 1 <= it <= 3
-
-// How many spills a trip has. Half of them have eight.
-type TripLength = Int where 6 <= it <= 8
-const trip_lengths: List<TripLength> = [6, 7, 7, 7, 8, 8, 8, 8]
-const max_minutes_apart = 4
-
-// The age of each spill, oldest first.
-pub type Timetable { ages: List<Age> }
-  claim 6 <= @ages.size <= 8 and 1 <= @ages[@ages.size - 1] <= 3
-  claim every k in 1..@ages.size { 2 <= @ages[k - 1] - @ages[k] <= 4 }
-  claim every age in @ages { age >= 1 }
-
-// The fixed points of the story.
-pub data Plot { revisited: Kind, ending: Kind, has_side_steps: Bool, timetable: Timetable }
-
-pub fn choose_plot(edit rng: Rng) -> Plot {
-  revisited = pick(edit rng, worth_revisiting)
-  ending = pick(edit rng, final_resting_places.filter(kind => kind != revisited))
-  has_side_steps = rng.chance(0.2)
-  latest_age = rng.between(1, 3)
-  length = pick(edit rng, trip_lengths)
-  Plot {
-    revisited,
-    ending,
-    has_side_steps,
-    timetable: choose_timetable(edit rng, length, latest_age),
-  }
-}
-
-// The first spill is as likely to have one age as another, of those that fit on the chart. The
-// minutes that this leaves over go one at a time to any gap that has room.
-fn choose_timetable(edit rng: Rng, length: TripLength, latest_age: LatestAge) -> Timetable {
-  claim never panics
-  claim result.ages.size == length and result.ages.last() == latest_age
-
-  var ages: List<Age> =
-    List.filled_by(length, k => latest_age + min_minutes_apart * (length - 1 - k))
-  first_age = rng.between(ages[0], max_age)
-  while ages[0] < first_age {
-    invariant ages.size == length and ages[length - 1] == latest_age
-    invariant every k in 1..length { 2 <= ages[k - 1] - ages[k] <= 4 }
-
-    next = rng.between(1, length - 1)
-    if ages[next - 1] - ages[next] == max_minutes_apart { continue }
-    ages = List.filled_by(length, k => if k < next { ages[k] + 1 } else { ages[k] })
-  }
-
-  Timetable { ages }
-}
 
 // The farthest that a spill lands from the thing that caused it.
 const splash = 34

@@ -1,4 +1,5 @@
 import ./samples { cottage }
+import ./timetable { LatestAge, TripLength }
 
 const hammock = Thing { kind: :hammock, at: Point(300, 500) }
 
@@ -36,8 +37,8 @@ test "a spill doesn't belong to a thing if it's far off, near the steps or over 
 
 fn ages_on_the_clock(edit rng: Rng, count: TripLength, latest_age: LatestAge) -> List<Int> {
   sites = List.filled(count, Site { kind: :rake, at: Point(0, 0) })
-  timetable = choose_timetable(edit rng, count, latest_age)
-  put_on_the_clock(sites, timetable).map(stop => Int(stop.spill.age))
+  put_on_the_clock(sites, timetable.space_out(edit rng, count, latest_age))
+    .map(stop => Int(stop.spill.age))
 }
 
 test "spills are two to four minutes apart, and on the chart, however late the count is" (
@@ -48,16 +49,4 @@ test "spills are two to four minutes apart, and on the chart, however late the c
   ages = ages_on_the_clock(edit rng, each(6, 7, 8), latest)
   expect ages.last() == latest and ages[0] <= 18
   expect every k in 1..ages.size { 2 <= ages[k - 1] - ages[k] <= 4 }
-}
-
-test "of eight spills whose latest is three minutes old, the first is 17 or 18" {
-  var rng = random.new(0)
-  firsts = List.filled_by(100, _ => ages_on_the_clock(edit rng, 8, 3)[0])
-  expect firsts.all(age => age is 17 | 18)
-}
-
-test "long trips don't mostly begin 18, 16, 14, 12 and 10 minutes before the count" {
-  var rng = random.new(0)
-  trips = List.filled_by(300, k => ages_on_the_clock(edit rng, 8, 1 + k % 3))
-  expect trips.count(ages => ages[..5] == [18, 16, 14, 12, 10]) <= 50
 }

@@ -1,6 +1,7 @@
 // The pupil's arithmetic, from a star witness's number back to the middle of an empty spill. It
 // sees only what's printed on the page.
-import ./cooling { Age, Parts, Weather, max_age }
+import ./cooling { Parts, Weather }
+import ./timetable { Age, max_age }
 
 // A star witness reads `reading`, and gets one of `parts` equal parts of its spill's warmth.
 pub data Clue { reading: Int, parts: Parts, neighbor: Neighbor? = none }
