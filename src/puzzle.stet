@@ -13,6 +13,7 @@ import ./markers { markers_at }
 import ./plot { Plot, choose_plot }
 import ./route
 import ./seating { Scene }
+import ./siting
 import ./stars { Star }
 import ./things { Thing }
 import ./tracks
@@ -56,7 +57,7 @@ spec fn Puzzle.has_honest_crickets(self) -> Bool {
 
 spec fn Puzzle.has_plain_owners(self) -> Bool {
   every stop in @stops {
-    trip.has_plain_owner(stop.spill.at, stop.kind, @house, @things)
+    siting.has_plain_owner(stop.spill.at, stop.kind, @house, @things)
   }
 }
 
