@@ -15,6 +15,7 @@ import ./route
 import ./seating { Scene }
 import ./siting
 import ./stars { Star }
+import ./tangles
 import ./things { Thing }
 import ./tracks
 import ./trip { Stop }
@@ -92,7 +93,7 @@ pub fn invent(seed: u32, grade: Grade) -> Puzzle {
   claim result.ranks_in_order()
   claim route.takes_in(result.path, result.places(), markers_at(result.places()))
   claim route.never_touches(result.path, result.house.barriers())
-  claim route.keep_apart(route.close_up(result.path, result.places()))
+  claim tangles.keep_apart(tangles.close_up(result.path, result.places()))
 
   var rng = dice.for_page(seed, grade, :evening)
 
@@ -151,7 +152,7 @@ fn draft(edit rng: Rng, seed: u32, grade: Grade, plot: Plot) -> Puzzle? {
   }
 
   claim if result is some(puzzle) {
-    route.keep_apart(route.close_up(puzzle.path, puzzle.places()))
+    tangles.keep_apart(tangles.close_up(puzzle.path, puzzle.places()))
   }
 
   family = household.choose(edit rng)
@@ -170,7 +171,7 @@ fn draft(edit rng: Rng, seed: u32, grade: Grade, plot: Plot) -> Puzzle? {
   places = trip.places(stops)
   path = try route.through(places, obstacles, home.steps, tracks.lay(home, places))
   legs = route.legs(path, places)
-  if route.is_knotted(legs, home.steps) or route.is_tangled(path, places) { return none }
+  if tangles.is_knotted(legs, home.steps) or tangles.is_tangled(path, places) { return none }
   arrowheads = try arrows.along(legs, markers_at(places) + home.drawn_parts())
 
   rings = contours.trace(weather, spills)

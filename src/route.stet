@@ -1,6 +1,6 @@
 // Finds the way that Father went from each spill to the next.
 import graph { Network }
-import ./geometry { Point, Rect, map_area, units_per_foot }
+import ./geometry { Point, Rect, map_area }
 import ./markers { markers_at }
 import ./tracks { Track }
 
@@ -11,19 +11,8 @@ const corner_room = 13
 // His dots stay clear of the map's frame.
 const in_bounds: Rect = map_area.grown(-6)
 
-// Dots that are nearer than `dots_apart` look like one track. Within `knot_reach` of the steps, two
-// legs may only be that near while they cross.
-const dots_apart = 10
-const knot_reach = 70
-const longest_crossing = 48
-const pace = 4
-
-// Anywhere, two legs may be within six inches for five feet at most. That's measured close up, in
-// tenths of a unit, so that few fair routes are refused. Six inches is then 100. The reach is more,
-// since legs that only just part, and meet again at once, still look like one.
-const zoom = 10
-const tangle_reach = 120
-const tangle_points = 5 * units_per_foot
+// Dots that are nearer than this look like one track.
+pub const dots_apart = 10
 
 // No part of the path, at its points or between them, touches a barrier.
 pub spec fn never_touches(path: [Point], barriers: [Rect]) -> Bool {
@@ -52,26 +41,6 @@ spec fn gets_to(path: [Point], stops: [Point], markers: [Rect], stop: Int) -> Bo
     gets_to(path[..end], stops, markers, stop - 1)
       and never_touches(path[end - 1..], markers[..stop - 1] + markers[stop + 1..])
   }
-}
-
-// Close up, any 100 points in a row of one leg, which span five feet at most, include one that's
-// over seven inches from all of another leg's.
-pub spec fn keep_apart(close: [List<Point>]) -> Bool {
-  every one in 0..close.size {
-    every other in 0..close.size {
-      one == other or parts_from(close[one], close[other], 120, 100)
-    }
-  }
-}
-
-spec fn parts_from(points: [Point], others: [Point], reach: Int, count: Int) -> Bool {
-  every start in 0..=points.size - count {
-    any i in start..min(start + count, points.size) { is_out_of_reach(points[i], others, reach) }
-  }
-}
-
-spec fn is_out_of_reach(point: Point, others: [Point], reach: Int) -> Bool {
-  every other in others { other.squared_distance(point) >= reach * reach }
 }
 
 pub fn is_clear(path: [Point], barriers: [Rect]) -> Bool {
@@ -128,7 +97,7 @@ pub fn through(
 }
 
 // Cuts a path at each stop, and returns points along each leg that are about a `step` apart.
-pub fn legs(path: [Point], stops: [Point], step: Int = pace) -> List<List<Point>> {
+pub fn legs(path: [Point], stops: [Point], step: Int = 4) -> List<List<Point>> {
   var finished = List<List<Point>>(), current = List<Point>()
   for i in 1..path.size {
     pieces = path[i - 1].distance(path[i]) / step + 1
@@ -137,62 +106,6 @@ pub fn legs(path: [Point], stops: [Point], step: Int = pace) -> List<List<Point>
   }
 
   finished
-}
-
-// The legs in tenths of a unit, with their points no more than a unit apart.
-pub fn close_up(path: [Point], stops: [Point]) -> List<List<Point>> {
-  legs(path.map(point => zoomed(point)), stops.map(point => zoomed(point)), step: zoom)
-}
-
-fn zoomed(point: Point) -> Point { Point(zoom * point.x, zoom * point.y) }
-
-// Near the steps, two legs run together for longer than it takes to cross.
-pub fn is_knotted(walked: [List<Point>], steps: Rect) -> Bool {
-  nearby = walked.map(points => points.filter(point => steps.grown(knot_reach).has(point)))
-  run_together(nearby, dots_apart, longest_crossing / pace + 1)
-}
-
-// Two legs run together for five feet. To be safe, that includes what's under a disc.
-pub fn is_tangled(path: [Point], stops: [Point]) -> Bool {
-  claim result or keep_apart(close_up(path, stops))
-
-  run_together(close_up(path, stops), tangle_reach, tangle_points)
-}
-
-// One leg is within reach of another for this many points in a row.
-fn run_together(walked: [List<Point>], reach: Size, count: Size) -> Bool {
-  claim result or every one in 0..walked.size {
-    every other in 0..walked.size {
-      one == other or parts_from(walked[one], walked[other], reach, count)
-    }
-  }
-
-  any one in 0..walked.size {
-    any other in 0..walked.size {
-      one != other and runs_along(walked[one], walked[other], reach, count)
-    }
-  }
-}
-
-// Looks at each stretch from its far end, since a point that's out of reach clears all before it.
-fn runs_along(points: [Point], others: [Point], reach: Size, count: Size) -> Bool {
-  claim result or parts_from(points, others, reach, count)
-
-  var start = 0
-  while start + count <= points.size {
-    invariant start >= 0 and every earlier in 0..start {
-      any i in earlier..min(earlier + count, points.size) {
-        is_out_of_reach(points[i], others, reach)
-      }
-    }
-
-    stretch = points[start..start + count]
-    clear = stretch.find_last_where(point => not others.any(other => other.is_within(point, reach)))
-      else return true
-    start += clear + 1
-  }
-
-  false
 }
 
 // Returns the places where the shortest way from `start` to `end` turns, or none if there's no way.
