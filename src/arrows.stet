@@ -1,10 +1,13 @@
 // Finds room on the answer map for an arrowhead on each leg of the route.
 import ./geometry { Point, Rect, map_area }
+import ./legs { Leg }
 
 // A triangle that points from `tail` to `tip`, and is a little narrower than it's long.
 pub data Arrow { tail: Point, tip: Point }
 
-// An arrowhead is as long as this many of a leg's paces.
+// An arrowhead can start at any of a leg's points that are a `pace` apart, and spans this many
+// paces. Paces are shorter where the leg curves, so it has a least length too.
+const pace = 4
 const paces = 8
 const min_length = 24
 
@@ -21,16 +24,17 @@ fn Arrow.room(self) -> Rect {
 
 // Returns an arrowhead for each leg, or none if one of them has no room that's clear of the
 // obstacles, the other legs and their arrowheads.
-pub fn along(legs: [List<Point>], obstacles: [Rect]) -> List<Arrow>? {
+pub fn along(legs: [Leg], obstacles: [Rect]) -> List<Arrow>? {
+  trails = legs.map(leg => leg.points(pace))
   var placed = List<Arrow>()
-  for index, leg in legs {
-    arrow = try from_the_middle(leg).first_where(choice => {
+  for index, trail in trails {
+    arrow = try from_the_middle(trail).first_where(choice => {
       room = choice.room()
       map_area.grown(-2).encloses(room)
         and not obstacles.any(obstacle => obstacle.touches(room))
         and not placed.any(other => other.room().touches(room))
-        and every other in 0..legs.size {
-          other == index or not legs[other].any(point => room.has(point))
+        and every other in 0..trails.size {
+          other == index or not trails[other].any(point => room.has(point))
         }
     })
 
@@ -40,15 +44,16 @@ pub fn along(legs: [List<Point>], obstacles: [Rect]) -> List<Arrow>? {
   placed
 }
 
-// Returns the arrowheads that would lie straight along a leg, the nearest to its middle first.
-fn from_the_middle(leg: [Point]) -> List<Arrow> {
+// Returns the arrowheads that would lie straight along a leg's points, the nearest to its middle
+// first.
+fn from_the_middle(trail: [Point]) -> List<Arrow> {
   var tails = List<Int>()
-  for tail in 0..leg.size - paces {
-    (from, to) = (leg[tail], leg[tail + paces])
-    is_straight = from.toward(to, 1, 2).distance(leg[tail + paces / 2]) <= 2
+  for tail in 0..trail.size - paces {
+    (from, to) = (trail[tail], trail[tail + paces])
+    is_straight = from.toward(to, 1, 2).distance(trail[tail + paces / 2]) <= 2
     if is_straight and from.distance(to) >= min_length { tails.push(tail) }
   }
 
-  tails.sort_by(tail => (2 * tail + paces - leg.size).abs())
-  tails.map(tail => Arrow { tail: leg[tail], tip: leg[tail + paces] })
+  tails.sort_by(tail => (2 * tail + paces - trail.size).abs())
+  tails.map(tail => Arrow { tail: trail[tail], tip: trail[tail + paces] })
 }

@@ -95,6 +95,12 @@ pub fn Point.toward(self, other: Point, part: Int, whole: Int) -> Point {
   Point(@x + (other.x - @x) * part / whole, @y + (other.y - @y) * part / whole)
 }
 
+// Returns evenly spaced points from one end of a line to the other, about this far apart.
+pub fn points_along(from: Point, to: Point, apart: Int) -> List<Point> {
+  pieces = from.distance(to) / apart + 1
+  List.filled_by(pieces + 1, piece => from.toward(to, piece, pieces))
+}
+
 pub fn Point.rect(self) -> Rect { Rect(@x, @y, @x, @y) }
 
 // Every point of the box is more than twice as far from `at` as `near` is.

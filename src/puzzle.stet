@@ -9,6 +9,7 @@ import ./geometry { Point }
 import ./grade { Grade }
 import ./house { House }
 import ./household { Household }
+import ./legs { legs_of }
 import ./markers { markers_at }
 import ./plot { Plot, choose_plot }
 import ./route
@@ -93,7 +94,7 @@ pub fn invent(seed: u32, grade: Grade) -> Puzzle {
   claim result.ranks_in_order()
   claim route.takes_in(result.path, result.places(), markers_at(result.places()))
   claim route.never_touches(result.path, result.house.barriers())
-  claim tangles.keep_apart(tangles.close_up(result.path, result.places()))
+  claim tangles.keep_apart(legs_of(result.path, result.places()))
 
   var rng = dice.for_page(seed, grade, :evening)
 
@@ -151,9 +152,7 @@ fn draft(edit rng: Rng, seed: u32, grade: Grade, plot: Plot) -> Puzzle? {
     route.takes_in(puzzle.path, puzzle.places(), markers_at(puzzle.places()))
   }
 
-  claim if result is some(puzzle) {
-    tangles.keep_apart(tangles.close_up(puzzle.path, puzzle.places()))
-  }
+  claim if result is some(puzzle) { tangles.keep_apart(legs_of(puzzle.path, puzzle.places())) }
 
   family = household.choose(edit rng)
   weather = Weather { air_degrees: rng.between(52, 62), breeze: pick(edit rng, Breeze.all) }
@@ -170,8 +169,8 @@ fn draft(edit rng: Rng, seed: u32, grade: Grade, plot: Plot) -> Puzzle? {
   obstacles = home.barriers() + footprints
   places = trip.places(stops)
   path = try route.through(places, obstacles, home.steps, tracks.lay(home, places))
-  legs = route.legs(path, places)
-  if tangles.is_knotted(legs, home.steps) or tangles.is_tangled(path, places) { return none }
+  legs = legs_of(path, places)
+  if tangles.is_knotted(legs, home.steps) or tangles.is_tangled(legs) { return none }
   arrowheads = try arrows.along(legs, markers_at(places) + home.drawn_parts())
 
   rings = contours.trace(weather, spills)

@@ -118,11 +118,11 @@ test "each grade has its empty spills, and their clues give the true minutes" {
 
 test "in case 2406 at grade 5, no two legs run together for more than five feet" {
   puzzle = invent(2406, :fifth)
-  legs = route.legs(puzzle.path, puzzle.places())
-  for index, leg in legs {
-    for other in legs[..index] {
+  trails = legs_of(puzzle.path, puzzle.places()).map(leg => leg.points(4))
+  for index, trail in trails {
+    for other in trails[..index] {
       var paces_together = 0
-      for point in leg {
+      for point in trail {
         is_together = other.any(dot => dot.distance(point) < 10)
           and puzzle.places().all(disc => disc.distance(point) > markers.marker_radius)
         paces_together = if is_together { paces_together + 1 } else { 0 }

@@ -85,7 +85,7 @@ pub fn through(
       try shortest_way(start, stops[stop], turning_places, avoided)
     }
 
-    points = leg(start, turns, stops[stop], avoided)
+    points = lurch_by_way_of(start, turns, stops[stop], avoided)
     if not is_clear([start] + points, other_markers) { panic("a leg goes around the markers") }
 
     // The leg that was just checked is the tail of the longer path.
@@ -94,18 +94,6 @@ pub fn through(
   }
 
   path
-}
-
-// Cuts a path at each stop, and returns points along each leg that are about a `step` apart.
-pub fn legs(path: [Point], stops: [Point], step: Int = 4) -> List<List<Point>> {
-  var finished = List<List<Point>>(), current = List<Point>()
-  for i in 1..path.size {
-    pieces = path[i - 1].distance(path[i]) / step + 1
-    for piece in 1..=pieces { current.push(path[i - 1].toward(path[i], piece, pieces)) }
-    if stops.get(finished.size + 1) == path[i] { finished.push(replace(edit current, [])) }
-  }
-
-  finished
 }
 
 // Returns the places where the shortest way from `start` to `end` turns, or none if there's no way.
@@ -133,7 +121,7 @@ fn shortest_way(
 }
 
 // Returns the points after `start`, by way of each turn, up to `end`.
-fn leg(start: Point, turns: [Point], end: Point, obstacles: [Rect]) -> List<Point> {
+fn lurch_by_way_of(start: Point, turns: [Point], end: Point, obstacles: [Rect]) -> List<Point> {
   claim result.last() == end
 
   targets = turns + [end]

@@ -2,7 +2,7 @@
 import random { Rng }
 import ./cooling { Parts, Spill, Weather }
 import ./crickets { cricket_room }
-import ./geometry { Point, Rect, map_area }
+import ./geometry { Point, Rect, map_area, points_along }
 import ./grade { Grade }
 import ./stars { Share, Star, most_own_parts }
 import ./typeset
@@ -139,11 +139,6 @@ fn label_places(from: Point, to: Point, parts: Parts) -> List<Point> {
 fn label_room(at: Point, parts: Parts) -> Rect {
   half_width = typeset.width("1/{parts}", share_size) / 2 + 2
   Rect(at.x - half_width, at.y - 9, at.x + half_width, at.y + 7)
-}
-
-fn points_along(from: Point, to: Point, apart: Int) -> List<Point> {
-  pieces = from.distance(to) / apart + 1
-  List.filled_by(pieces + 1, piece => from.toward(to, piece, pieces))
 }
 
 fn is_free(room: Rect, taken: [Rect]) -> Bool {

@@ -1,5 +1,6 @@
 // Judges whether the dotted route can be followed, or two of its legs would look like one.
 import ./geometry { Point, Rect, units_per_foot }
+import ./legs { Leg }
 import ./route { dots_apart }
 
 // Within `knot_reach` of the steps, two legs may only be nearer than `dots_apart` while they cross.
@@ -21,7 +22,8 @@ const tangle_points = 5 * units_per_foot
 
 // Close up, any 100 points in a row of one leg, which span five feet at most, include one that's
 // over seven inches from all of another leg's.
-pub spec fn keep_apart(close: [List<Point>]) -> Bool {
+pub spec fn keep_apart(legs: [Leg]) -> Bool {
+  close = close_up(legs)
   every one in 0..close.size {
     every other in 0..close.size {
       one == other or parts_from(close[one], close[other], 120, 100)
@@ -39,37 +41,39 @@ spec fn is_out_of_reach(point: Point, others: [Point], reach: Int) -> Bool {
   every other in others { other.squared_distance(point) >= reach * reach }
 }
 
-// The legs in tenths of a unit, with their points no more than a unit apart.
-pub fn close_up(path: [Point], stops: [Point]) -> List<List<Point>> {
-  route.legs(path.map(point => zoomed(point)), stops.map(point => zoomed(point)), step: zoom)
-}
-
-fn zoomed(point: Point) -> Point { Point(zoom * point.x, zoom * point.y) }
-
 // Near the steps, two legs run together for longer than it takes to cross.
-pub fn is_knotted(walked: [List<Point>], steps: Rect) -> Bool {
-  nearby = walked.map(points => points.filter(point => steps.grown(knot_reach).has(point)))
+pub fn is_knotted(legs: [Leg], steps: Rect) -> Bool {
+  around = steps.grown(knot_reach)
+  nearby = legs.map(leg => leg.points(knot_spacing).filter(point => around.has(point)))
   run_together(nearby, dots_apart, longest_crossing / knot_spacing + 1)
 }
 
 // Two legs run together for five feet. To be safe, that includes what's under a disc.
-pub fn is_tangled(path: [Point], stops: [Point]) -> Bool {
-  claim result or keep_apart(close_up(path, stops))
+pub fn is_tangled(legs: [Leg]) -> Bool {
+  claim result or keep_apart(legs)
 
-  run_together(close_up(path, stops), tangle_reach, tangle_points)
+  run_together(close_up(legs), tangle_reach, tangle_points)
 }
 
-// One leg is within reach of another for this many points in a row.
-fn run_together(walked: [List<Point>], reach: Size, count: Size) -> Bool {
-  claim result or every one in 0..walked.size {
-    every other in 0..walked.size {
-      one == other or parts_from(walked[one], walked[other], reach, count)
+// Returns the points along each leg, in tenths of a unit, and no more than a unit apart.
+fn close_up(legs: [Leg]) -> List<List<Point>> {
+  legs.map(leg => {
+    enlarged = Leg { corners: leg.corners.map(corner => Point(zoom * corner.x, zoom * corner.y)) }
+    enlarged.points(zoom)
+  })
+}
+
+// Given the points along each leg, one is within reach of another for this many points in a row.
+fn run_together(trails: [List<Point>], reach: Size, count: Size) -> Bool {
+  claim result or every one in 0..trails.size {
+    every other in 0..trails.size {
+      one == other or parts_from(trails[one], trails[other], reach, count)
     }
   }
 
-  any one in 0..walked.size {
-    any other in 0..walked.size {
-      one != other and runs_along(walked[one], walked[other], reach, count)
+  any one in 0..trails.size {
+    any other in 0..trails.size {
+      one != other and runs_along(trails[one], trails[other], reach, count)
     }
   }
 }

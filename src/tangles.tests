@@ -1,35 +1,35 @@
-import ./route { legs }
+import ./legs { legs_of }
 
 const steps = Rect { left: 600, top: 200, right: 648, bottom: 284 }
 
 test "two legs may cross by the steps, but not run together" {
   (start, turn) = (Point(700, 100), Point(700, 400))
   across = [start, turn, Point(800, 240), Point(660, 240)]
-  expect not is_knotted(legs(across, [start, turn, across[3]]), steps)
+  expect not is_knotted(legs_of(across, [start, turn, across[3]]), steps)
 
   back = [start, turn, Point(706, 100)]
-  expect is_knotted(legs(back, back), steps)
+  expect is_knotted(legs_of(back, back), steps)
 }
 
 test "a leg that doubles back on top of another is a knot, whichever came first" {
   hairpin = [Point(690, 300), Point(690, 240), Point(694, 300)]
   straight = [Point(692, 200), Point(692, 262)]
-  pair = legs(hairpin, [hairpin[0], hairpin[2]]) + legs(straight, straight)
+  pair = [Leg { corners: hairpin }, Leg { corners: straight }]
   expect is_knotted(pair, steps) and is_knotted(pair.reversed(), steps)
 }
 
 test "far from the steps, legs may cross or meet, but not run together for five feet" {
   (start, turn) = (Point(100, 500), Point(400, 500))
   across = [start, turn, Point(300, 400), Point(200, 600)]
-  expect not is_tangled(across, [start, turn, across[3]])
+  expect not is_tangled(legs_of(across, [start, turn, across[3]]))
 
   // The way back is this far from the way out, for this long.
   for (apart, length, is_tangle) in [(10, 101, true), (10, 80, false), (12, 300, false)] {
     (corner, y) = (400 - length, 500 + apart)
     back = [start, turn, Point(400, y), Point(corner, y), Point(corner, 600)]
     stops = [start, turn, back[4]]
-    expect is_tangled(back, stops) == is_tangle
-    expect is_tangled(back.reversed(), stops.reversed()) == is_tangle
+    expect is_tangled(legs_of(back, stops)) == is_tangle
+    expect is_tangled(legs_of(back.reversed(), stops.reversed())) == is_tangle
   }
 }
 
@@ -40,9 +40,8 @@ test "two lines that are six inches apart for just over five feet are a tangle, 
     for y in -10..=10 {
       if x * x + y * y > 100 { continue }
       ends = [Point(300, 300), Point(300 + dx, 300 + dy)]
-      one = close_up(ends, ends)
       beside = ends.reversed().map(end => Point(end.x + x, end.y + y))
-      expect run_together(one + close_up(beside, beside), tangle_reach, tangle_points)
+      expect is_tangled([Leg { corners: ends }, Leg { corners: beside }])
     }
   }
 }
@@ -74,5 +73,5 @@ test "two legs that cross twice at a corner, and only just part between, are a t
     (183, 427),
   ]
   path = out.map(((x, y)) => Point(x, y)) + back.map(((x, y)) => Point(x, y))
-  expect is_tangled(path, [path[0], Point(431, 627), path[path.size - 1]])
+  expect is_tangled(legs_of(path, [path[0], Point(431, 627), path[path.size - 1]]))
 }
