@@ -1,24 +1,22 @@
-// Invents one evening's puzzle from a seed.
-import random { Rng }
+// Invents one evening's puzzle from a seed, and decides whether it's fair.
 import ./arrows { Arrow }
 import ./contours { Ring }
-import ./cooling { Breeze, Spill, Weather }
+import ./cooling { Spill, Weather }
 import ./crickets { Cricket }
-import ./dice { pick }
+import ./dice
+import ./evening { draft_evening }
 import ./geometry { Point }
 import ./grade { Grade }
 import ./house { House }
 import ./household { Household }
 import ./legs { legs_of }
 import ./markers { markers_at }
-import ./plot { Plot, choose_plot }
+import ./plot { choose_plot }
 import ./route
-import ./seating { Scene }
 import ./siting
 import ./stars { Star }
 import ./tangles
 import ./things { Thing }
-import ./tracks
 import ./trip { Stop }
 
 pub data Puzzle {
@@ -79,7 +77,10 @@ spec fn Puzzle.ranks_in_order(self) -> Bool {
   }
 }
 
-// Drafts puzzles until one works out.
+// Drafts puzzles until one is fair. Some rules hold by the way that a part is built, which returns
+// none if it finds no room, and the loop checks the rest. The checks come between the steps, so
+// that a bad draft is dropped before the slow ones. Moving a check past a step that draws from
+// `rng` changes which page a case gets.
 pub fn invent(seed: u32, grade: Grade) -> Puzzle {
   claim things.has_the_usual_suspects(result.things)
   claim 6 <= result.stops.size <= 8
@@ -101,8 +102,34 @@ pub fn invent(seed: u32, grade: Grade) -> Puzzle {
   // The plot is kept from draft to draft, or most pages would get the one that's easiest to fit.
   plot = choose_plot(edit rng)
   loop {
-    puzzle = draft(edit rng, seed, grade, plot) else continue
-    if not puzzle.is_fair() { continue }
+    evening = draft_evening(edit rng, plot) else continue
+    (weather, spills) = (evening.weather, evening.spills())
+    witnesses = evening.propose_witnesses(edit rng, grade)
+    if not stars.are_fair(witnesses, grade, weather, spills) { continue }
+
+    path = evening.find_route() else continue
+    legs = legs_of(path, evening.places())
+    if tangles.is_knotted(legs, evening.house.steps) or tangles.is_tangled(legs) { continue }
+    arrowheads = evening.place_arrowheads(legs) else continue
+
+    rings = contours.trace(weather, spills)
+    bystanders = evening.seat_bystanders(edit rng, rings, witnesses)
+    puzzle = Puzzle {
+      seed,
+      grade,
+      household: evening.household,
+      weather,
+      house: evening.house,
+      things: evening.things,
+      stops: evening.stops,
+      path,
+      arrowheads,
+      rings,
+      stars: witnesses,
+      crickets: crickets.listen(weather, spills, witnesses, bystanders),
+    }
+
+    if not (puzzle.tells_spills_apart() and puzzle.avoids_barriers()) { continue }
     proof bars_give_the_order(puzzle)
     return puzzle
   }
@@ -123,71 +150,20 @@ proof fn bars_give_the_order(puzzle: Puzzle) {
   }
 }
 
-fn Puzzle.is_fair(self) -> Bool {
-  claim if result { @has_true_heavy_numbers() }
+// Each spill can be picked out on the map, and a heavy number gives its place in the order.
+fn Puzzle.tells_spills_apart(self) -> Bool {
+  claim if result {
+    @weather.are_distinct(@spills()) and @has_true_heavy_numbers()
+  }
+
+  claim if result { contours.tell_patches_apart(@rings, @spills()) }
 
   @weather.are_distinct(@spills())
     and (every k in 0..@stops.size {
       @stars[k] is not none or @crickets[k].rate == @weather.chirps_after(@stops[k].spill.age)
     })
     and contours.show_each_spill(@rings, @spills())
-    and route.is_clear(@path, @house.barriers())
 }
 
-fn draft(edit rng: Rng, seed: u32, grade: Grade, plot: Plot) -> Puzzle? {
-  claim if result is some(puzzle) { puzzle.has_honest_crickets() }
-  claim if result is some(puzzle) {
-    stars.all_tell_the_truth(puzzle.stars, puzzle.weather, puzzle.spills())
-  }
-
-  claim if result is some(puzzle) { stars.follow_the_syllabus(puzzle.stars, grade) }
-  claim if result is some(puzzle) {
-    grade == :fourth or stars.defeat_sorting(puzzle.stars, puzzle.weather, puzzle.spills())
-  }
-
-  claim if result is some(puzzle) { trip.keep_time(puzzle.stops) }
-  claim if result is some(puzzle) { things.has_the_usual_suspects(puzzle.things) }
-  claim if result is some(puzzle) { 6 <= puzzle.stops.size <= 8 and puzzle.has_plain_owners() }
-  claim if result is some(puzzle) {
-    route.takes_in(puzzle.path, puzzle.places(), markers_at(puzzle.places()))
-  }
-
-  claim if result is some(puzzle) { tangles.keep_apart(legs_of(puzzle.path, puzzle.places())) }
-
-  family = household.choose(edit rng)
-  weather = Weather { air_degrees: rng.between(52, 62), breeze: pick(edit rng, Breeze.all) }
-  home = house.build(edit rng)
-  if home.has_side_steps() != plot.has_side_steps { return none }
-  objects = try things.furnish(edit rng, home, [plot.revisited, plot.ending])
-  stops = try trip.plan(edit rng, plot, weather, home, objects)
-  spills = trip.spills(stops)
-  footprints = objects.map(thing => thing.footprint())
-  scene = Scene { weather, spills, obstacles: home.drawn_parts() + footprints }
-  witnesses = scene.propose(edit rng, grade)
-  if not stars.are_fair(witnesses, grade, weather, spills) { return none }
-
-  obstacles = home.barriers() + footprints
-  places = trip.places(stops)
-  path = try route.through(places, obstacles, home.steps, tracks.lay(home, places))
-  legs = legs_of(path, places)
-  if tangles.is_knotted(legs, home.steps) or tangles.is_tangled(legs) { return none }
-  arrowheads = try arrows.along(legs, markers_at(places) + home.drawn_parts())
-
-  rings = contours.trace(weather, spills)
-  reserved = seating.rooms(witnesses)
-  bystanders = crickets.seat_bystanders(edit rng, weather, spills, rings, home, objects, reserved)
-  Puzzle {
-    seed,
-    grade,
-    household: family,
-    weather,
-    house: home,
-    things: objects,
-    stops,
-    path,
-    arrowheads,
-    rings,
-    stars: witnesses,
-    crickets: crickets.listen(weather, spills, witnesses, bystanders),
-  }
-}
+// The route was found with the barriers in mind, but nothing is proved of that search.
+fn Puzzle.avoids_barriers(self) -> Bool { route.is_clear(@path, @house.barriers()) }

@@ -52,22 +52,23 @@ test "the route starts at the first spill, takes in the rest in order, and ends 
 
 test "a short cut through the railing isn't fair" {
   var puzzle = invent(1, :fourth)
+  expect puzzle.avoids_barriers()
   puzzle.path.push(puzzle.house.railings[0].center())
-  expect not puzzle.is_fair()
+  expect not puzzle.avoids_barriers()
 }
 
 test "a false patch, a spill with no ring, or a tie isn't fair" {
   puzzle = invent(1, :fourth)
-  expect puzzle.is_fair()
+  expect puzzle.tells_spills_apart()
 
   on_the_roof = Ring { rate: 99, points: [Point(4000, 0), Point(4100, 0), Point(4050, 100)] }
-  expect not Puzzle { ..puzzle, rings: puzzle.rings + [on_the_roof] }.is_fair()
-  expect not Puzzle { ..puzzle, rings: puzzle.rings.last_items(1) }.is_fair()
+  expect not Puzzle { ..puzzle, rings: puzzle.rings + [on_the_roof] }.tells_spills_apart()
+  expect not Puzzle { ..puzzle, rings: puzzle.rings.last_items(1) }.tells_spills_apart()
 
   var tied = copy puzzle
   tied.stops[0].spill.age = tied.stops[1].spill.age
   tied.crickets[0].rate = tied.crickets[1].rate
-  expect not tied.is_fair()
+  expect not tied.tells_spills_apart()
 }
 
 test "no cricket hides another or a thing, and each bystander labels a line or the night" (

@@ -7,8 +7,8 @@ import ./grade { Grade }
 import ./stars { Share, Star, most_own_parts }
 import ./typeset
 
-// The obstacles are all that's already drawn there: the house and the things.
-pub data Scene { weather: Weather, spills: List<Spill>, obstacles: List<Rect> }
+// What's already drawn is the house and the things.
+pub data Scene { weather: Weather, spills: List<Spill>, already_drawn: List<Rect> }
 
 pub const share_size = 16
 const splash_radius = 11
@@ -50,7 +50,7 @@ fn Scene.fill(
   for k in order {
     if seated.count(star => star is not none) >= enough { return }
     if seated[k] is not none or stars.is_a_neighbor(k, seated) { continue }
-    taken = rooms(seated).map(room => room.grown(8)) + @obstacles[..]
+    taken = rooms(seated).map(room => room.grown(8)) + @already_drawn[..]
     for at in offers(k) {
       star = @seat(k, at, taken) else continue
       if star.other is some(other) and seated[other.spill] is not none { continue }
