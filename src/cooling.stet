@@ -1,5 +1,5 @@
 // The one model behind every number on the map. The page's key explains it to the reader.
-import ./geometry { Point }
+import ./geometry { Point, units_per_foot }
 import ./timetable { Age, max_age, min_minutes_apart }
 
 // Warmth is how much warmer a spot is than the night air, in millionths of a degree Fahrenheit.
@@ -30,6 +30,10 @@ pub data Weather { air_degrees: AirDegrees, breeze: Breeze }
 // 9 feet downwind and 6 feet upwind.
 const reach = 14_400
 
+// No warmth gets this many units from a spill. It's a unit more than 9 feet, since a diagonal
+// breeze is rounded up to 71, and so carries a shade farther.
+const beyond_reach = 9 * units_per_foot + 1
+
 // Newton's law of cooling: a spill loses a tenth of its remaining warmth each minute.
 const warmth_by_age: List<Int> = cool_for(max_age)
 
@@ -47,7 +51,7 @@ fn reach_left(breeze: Breeze, source: Point, point: Point) -> Int {
   dy = point.y - source.y
 
   // Most of the map is out of reach even downwind, and needs no square root.
-  if dx * dx + dy * dy > 181 * 181 { return 0 }
+  if dx * dx + dy * dy > beyond_reach * beyond_reach { return 0 }
   distance = (10_000 * (dx * dx + dy * dy)).isqrt()
   downwind = dx * breeze.dx + dy * breeze.dy
   max(reach - (distance - downwind / 5), 0)

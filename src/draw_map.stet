@@ -15,6 +15,12 @@ import ./typeset { Style }
 
 const label_style = Style { face: :italic, size: label_size, anchor: :middle }
 
+// A cricket in a spill shows its mood, by how many chirps it makes above the night's rate. It's
+// drowsy in a spill that's 14 minutes old or more. The latest spill has to be shrill, and may be
+// three minutes old, which gives 117.
+const drowsy_below = 40
+const shrill_above = 100
+
 pub fn figure(puzzle: Puzzle) -> Html {
   layers = [
     draw_house.ground(puzzle.house),
@@ -148,7 +154,10 @@ fn number_and_mood(cricket: Cricket, is_in_spill: Bool, night_chirps: Int) -> Ht
   var parts: List<Html> = [ink.haloed(typeset.line("{cricket.rate}", Point(at.x, at.y - 9), style))]
 
   excitement = cricket.rate - night_chirps
-  if excitement == 0 or (is_in_spill and excitement < 40) { parts.push(ink.picture("drowsy", at)) }
-  if is_in_spill and excitement > 100 { parts.push(ink.picture("shrill", at)) }
+  if excitement == 0 or (is_in_spill and excitement < drowsy_below) {
+    parts.push(ink.picture("drowsy", at))
+  }
+
+  if is_in_spill and excitement > shrill_above { parts.push(ink.picture("shrill", at)) }
   Html.join(parts)
 }

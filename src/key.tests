@@ -1,8 +1,10 @@
+import ./page
+
 test "the key gives this evening's air, and a rate for every age that a spill can have" (
   weather: Weather,
   level: Grade,
 ) {
-  drawn = draw(weather, level, 4, Rect(996, 140, 1180, 858), Rect(500, 858, 1180, 1326)).xml()
+  drawn = draw(weather, level, 4, page.symbols_area, page.laws_area(level)).xml()
   night = 4 * weather.air_degrees - 160
   expect drawn.contains("The air is {weather.air_degrees}° F., and a cricket in it chirps {night} ")
   for age in 1..=max_age {

@@ -16,23 +16,22 @@ pub const blanks_per_row = 4
 pub fn exercises(puzzle: Puzzle) -> List<Exercise> {
   var rng = dice.for_page(puzzle.seed, puzzle.grade, :lesson)
   (question, answer) = pick(edit rng, mishaps.discussions)
-  var set: List<Exercise> = [whole_route(edit rng, puzzle), why_twice(edit rng, puzzle)]
-  if puzzle.grade != :fourth { set.push(missing_rates(puzzle)) }
-  set.extend([
-    if rng.chance(0.5) { what_time(edit rng, puzzle) } else { how_long(puzzle) },
+  var opening: List<Exercise> = [whole_route(edit rng, puzzle), why_twice(edit rng, puzzle)]
+  if puzzle.grade != :fourth { opening.push(missing_rates(puzzle)) }
+  opening.push(if rng.chance(0.5) { what_time(edit rng, puzzle) } else { how_long(puzzle) })
+  closing: List<Exercise> = [
     if rng.chance(0.5) { use_of_steps(puzzle) } else { whereabouts(puzzle) },
     Exercise { question: "For discussion: {question}", answer },
-  ])
+  ]
 
   // This one is written last, so that it can avoid what the others give away.
   yes_or_no = if rng.chance(0.5) {
-    blame(edit rng, puzzle, set)
+    blame(edit rng, puzzle, opening + closing)
   } else {
     testimony(edit rng, puzzle)
   }
 
-  set.insert(set.size - 2, yes_or_no)
-  set
+  opening + [yes_or_no] + closing
 }
 
 // Returns the positions of the two stops that are at the same thing.

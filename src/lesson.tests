@@ -130,6 +130,17 @@ test "an empty latest spill can work back to three minutes" {
     == "e. hydrangea: 99 − 60 = 39, and 60 + 3 × 39 = 177. The nearest bar is 177, or 3 minutes."
 }
 
+fn is_yes_or_no(exercise: Exercise) -> Bool {
+  ["Father blames", "Father states"].any(start => exercise.question.starts_with(start))
+}
+
+test "the yes-or-no question comes after the one that uses the chart, and two more follow it" {
+  set = exercises(Puzzle { ..evening(), seed: u32(each(0..20)), grade: each(Grade.all) })
+  [timing, yes_or_no, _, discussion] = set.last_items(4) else panic("a page has six or seven")
+  expect timing.question.contains("Use the chart") and is_yes_or_no(yes_or_no)
+  expect discussion.question.starts_with("For discussion:")
+}
+
 // How many of the questions name the thing that Father blames, or none if he blames nothing.
 fn mentions_of_accused(set: [Exercise]) -> Int? {
   accused = try Kind.all.first_where(kind => {
@@ -155,7 +166,8 @@ test "the thing that Father blames is named in no other exercise, whether he's r
 // The answer to the yes-or-no question for the same trip, with this case number and grade.
 fn says_yes(seed: Int, level: Grade) -> Bool {
   set = exercises(Puzzle { ..evening(), seed: u32(seed), grade: level })
-  set[set.size - 3].answer.starts_with("Yes")
+  [asked] = set.filter(exercise => is_yes_or_no(exercise)) else panic("a page has just one")
+  asked.answer.starts_with("Yes")
 }
 
 test "two grades of a case agree on the yes-or-no answer about half the time" {

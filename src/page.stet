@@ -42,14 +42,14 @@ table laws_width(grade: Grade) -> Int {
 }
 
 // The key runs down beside the map, and on below it.
-const symbols_area = Rect {
+pub const symbols_area = Rect {
   left: margin + map_area.right + gutter,
   top: map_top,
   right: foot.right,
   bottom: lesson_top,
 }
 
-fn laws_area(grade: Grade) -> Rect {
+pub fn laws_area(grade: Grade) -> Rect {
   Rect(foot.right - laws_width(grade), lesson_top, foot.right, lesson_bottom)
 }
 

@@ -19,9 +19,11 @@ def read_answers(page):
     chart = read_chart(classed(page, "key")[0])
     questions, answers = (numbered_items(classed(page, name)[0]) for name in ["exercises", "answers"])
     blanks, _ = answers[0].split(" At ", 1)
+    [(asks, reply)] = [(match[0], answer) for question, answer in zip(questions, answers)
+                       if (match := re.match(r"Father (blames|states)", question))]
     return Answers(ages=[chart[int(rate)] for rate in re.findall(r"\d+", blanks)],
-                   asks=re.match(r"Father (blames|states)", questions[-3])[0],
-                   verdict=re.match(r"Yes|No", answers[-3])[0],
+                   asks=asks,
+                   verdict=re.match(r"Yes|No", reply)[0],
                    excuse=answers[1].split("The second time")[0],
                    discussion=answers[-1])
 
