@@ -12,7 +12,7 @@ fn evening() -> Puzzle {
   home = house.build(edit rng)
   porch = home.decks[0].center()
   Puzzle {
-    seed: 1,
+    seed: 0,
     grade: :fourth,
     household: household.Household { family: "Bixby", soup: "lentil", counted: 65 },
     weather: Weather { air_degrees: 55, breeze: :east },
@@ -150,13 +150,12 @@ fn mentions_of_accused(set: [Exercise]) -> Int? {
   set.count(exercise => exercise.question.contains(accused.label))
 }
 
-test "in case 10041, no other exercise names the thing that Father blames" {
-  expect mentions_of_accused(exercises(puzzle.invent(10041, :fourth))) is none | some(1)
-}
-
 test "the thing that Father blames is named in no other exercise, whether he's right or wrong" {
-  sets = List.filled_by(200, seed => exercises(Puzzle { ..evening(), seed: u32(seed) }))
-  expect sets.all(set => mentions_of_accused(set) is none | some(1))
+  // Each trip gets 200 sets of exercises, starting with its own.
+  made = each(evening(), puzzle.invent(10041, :fourth))
+  sets = List.filled_by(200, k => exercises(Puzzle { ..made, seed: made.seed + u32(k) }))
+  mentions = sets.filter_map(set => mentions_of_accused(set))
+  expect mentions.size >= 50 and mentions.all(count => count == 1)
 
   answers = sets.flat_map(set => set.map(exercise => exercise.answer))
   expect answers.count(answer => answer.starts_with("Yes. But who")) >= 25

@@ -116,19 +116,3 @@ test "each grade has its empty spills, and their clues give the true minutes" {
     expect working.nearest_bar(puzzle.weather, rate) == puzzle.stops[star.own.spill].spill.age
   }
 }
-
-test "in case 2406 at grade 5, no two legs run together for more than five feet" {
-  puzzle = invent(2406, :fifth)
-  trails = legs_of(puzzle.path, puzzle.places()).map(leg => leg.points(4))
-  for index, trail in trails {
-    for other in trails[..index] {
-      var paces_together = 0
-      for point in trail {
-        is_together = other.any(dot => dot.distance(point) < 10)
-          and puzzle.places().all(disc => disc.distance(point) > markers.marker_radius)
-        paces_together = if is_together { paces_together + 1 } else { 0 }
-        expect paces_together <= 25
-      }
-    }
-  }
-}

@@ -1,4 +1,7 @@
 import ./legs { legs_of }
+import ./markers { marker_radius }
+import ./puzzle
+import ./trip
 
 const steps = Rect { left: 600, top: 200, right: 648, bottom: 284 }
 
@@ -74,4 +77,22 @@ test "two legs that cross twice at a corner, and only just part between, are a t
   ]
   path = out.map(((x, y)) => Point(x, y)) + back.map(((x, y)) => Point(x, y))
   expect is_tangled(legs_of(path, [path[0], Point(431, 627), path[path.size - 1]]))
+}
+
+test "on a finished puzzle, no two legs run together for more than five feet outside the discs" {
+  // This case has a draft that would be fair but for a tangle.
+  made = puzzle.invent(2406, :fifth)
+  places = trip.places(made.stops)
+  trails = legs_of(made.path, places).map(leg => leg.points(4))
+  for index, trail in trails {
+    for other in trails[..index] {
+      var paces_together = 0
+      for point in trail {
+        is_together = other.any(dot => dot.distance(point) < 10)
+          and places.all(disc => disc.distance(point) > marker_radius)
+        paces_together = if is_together { paces_together + 1 } else { 0 }
+        expect paces_together <= 25
+      }
+    }
+  }
 }
