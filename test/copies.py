@@ -2,8 +2,10 @@
 """Lays the pupil's copy beside the copy with answers. Only the foot of the page may differ."""
 from xml.etree.ElementTree import tostring
 
-from ink import around, shapes
-from pages import classed, printed, tagged, words
+from helpers.ink import shapes
+from helpers.pages import printed
+from helpers.plane import around
+from helpers.svg import classed, tagged, words
 from proofreader import check_apart, foot_of, placed, points_per_unit
 
 

@@ -6,8 +6,8 @@ from concurrent.futures import ProcessPoolExecutor
 from functools import partial
 from itertools import combinations
 
-from homework import numbered_items
-from pages import check_case, classed
+from helpers.pages import check_case
+from helpers.svg import classed, numbered_items
 from pupil import read_chart
 
 # The ages are the spills', oldest first. `asks` is the first two words of the yes-or-no question.

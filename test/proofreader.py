@@ -2,8 +2,10 @@
 """Checks that each page can be read, going by where its ink falls. An argument sets how many pages."""
 from itertools import combinations
 
-from ink import Box, Ink, encloses, gap, grown, shapes, transformed
-from pages import SVG, check_each, classed, grade_of, numbers, tagged, words
+from helpers.ink import Ink, shapes, transformed
+from helpers.pages import check_each, grade_of
+from helpers.plane import Box, encloses, gap, grown
+from helpers.svg import SVG, classed, numbers, tagged, words
 
 MARGIN, END_MARGIN = 20, 8
 

@@ -6,33 +6,22 @@ import re
 import string
 from itertools import groupby, permutations
 
-import homework
-import ink
-import testimony
-from pages import SVG, along, check_each, classed, grade_of, numbers, place_of, points, tagged, words
-
-
-def gap(point, rect):
-    (x, y), (left, top, width, height) = point, numbers(rect, "x", "y", "width", "height")
-    return math.hypot(max(left - x, 0, x - left - width), max(top - y, 0, y - top - height))
-
-
-def surrounds(ring, point):
-    x, y = point
-    sides = zip(ring, ring[1:] + ring[:1])
-    return sum((b > y) != (d > y) and a + (c - a) * (y - b) / (d - b) > x
-               for (a, b), (c, d) in sides) % 2 == 1
+from helpers import homework, star_witnesses
+from helpers.ink import Ink, shapes
+from helpers.pages import check_each, grade_of
+from helpers.plane import along, distance_to_piece, encloses, gap, spot, surrounds
+from helpers.svg import SVG, classed, numbers, place_of, points, tagged, words
 
 
 def read_things(figure):
     """Returns each object's footprint, by its label."""
     things = {}
     for thing in classed(figure, "thing"):
-        label, footprint = words(thing), tagged(thing, "rect")[0]
+        label, [footprint] = words(thing), shapes(tagged(thing, "rect")[0])
         assert label not in things, f"there's more than one {label}"
         if label == "screen door":
             door = tagged(classed(figure, "door")[0], "rect")[0]
-            assert ink.encloses(*ink.shapes(footprint), *ink.shapes(door))
+            assert encloses(footprint, *shapes(door))
         else:
             drawing = "rocker" if label == "rocking chair" else label.split()[-1]
             assert [use.get("href") for use in tagged(thing, "use")] == [f"#{drawing}"], label
@@ -97,15 +86,14 @@ def check_patches(rings, crickets, places):
 
 def find_owners(page, figure, places):
     """Returns the object that's drawn nearest to each spill, which has to be nearest by far."""
-    measure = ink.Ink(page)
+    measure = Ink(page)
     marks = {words(thing): measure.marks(thing) for thing in classed(figure, "thing")}
     marks["screen door"] = [measure.box(classed(figure, "door")[0])]
     marks["steps"] = [measure.box(classed(figure, "steps")[0])]
     owners = []
     for at in places:
-        spot = ink.Box(*at, *at)
         (near, owner), (far, rival), *_ = sorted(
-            (min(ink.gap(spot, mark) for mark in marks[name]), name) for name in marks)
+            (min(gap(spot(at), mark) for mark in marks[name]), name) for name in marks)
         assert far >= 2 * near, f"the spill at {at} may be the {owner}'s or the {rival}'s"
         owners.append(owner)
     return owners
@@ -149,8 +137,8 @@ def model_from_key(key, spills):
     def rate_at(point):
         warmth = 0
         for (x, y), age in spills:
-            along = math.cos(math.atan2(point[1] - y, point[0] - x) - breeze)
-            reach = 2 * foot / ((1 + along) / downwind + (1 - along) / upwind)
+            tailwind = math.cos(math.atan2(point[1] - y, point[0] - x) - breeze)
+            reach = 2 * foot / ((1 + tailwind) / downwind + (1 - tailwind) / upwind)
             warmth += fresh * 0.9 ** age * max(1 - math.dist(point, (x, y)) / reach, 0) ** 2
         return night + per_degree * warmth
 
@@ -206,20 +194,14 @@ def read_lines(path, places):
 
 def check_tracks(legs, steps, pen):
     """On the steps there's a dot's width of paper between tracks. Near them, tracks only cross."""
-    nearby = [[point for point in leg if gap(point, steps) < 60] for leg in legs]
+    nearby = [[point for point in leg if gap(spot(point), steps) < 60] for leg in legs]
     for leg, other in permutations(filter(None, nearby), 2):
         apart = {point: min(math.dist(point, dot) for dot in other) for point in leg}
-        assert all(apart[point] >= 2 * pen for point in leg if gap(point, steps) == 0), "tracks merge"
+        assert all(apart[point] >= 2 * pen for point in leg if gap(spot(point), steps) == 0), "tracks merge"
         for is_touching, run in groupby(leg, key=lambda point: apart[point] < pen):
             run = list(run)
             length = sum(step for step in map(math.dist, run, run[1:]) if step <= 3)
             assert not is_touching or length <= 50, f"the dots are knotted at {run[0]}"
-
-
-def distance_to_piece(point, start, end):
-    point, start, end = complex(*point), complex(*start), complex(*end)
-    way = min(max(((point - start) / (end - start)).real, 0), 1) if start != end else 0
-    return abs(start + way * (end - start) - point)
 
 
 def check_legs_apart(lines, discs, foot):
@@ -255,14 +237,14 @@ def check_trajectory(figure, answers, places, foot):
     letters = follow_dots(answers)
     assert letters == string.ascii_lowercase[:len(places)], f"the dots spell {letters}"
 
-    barriers = [rect for name in ["wall", "railings"] for group in classed(figure, name)
-                for rect in tagged(group, "rect")]
+    barriers = [box for name in ["wall", "railings"] for group in classed(figure, name)
+                for rect in tagged(group, "rect") for box in shapes(rect)]
     assert len(barriers) >= 7
-    steps = tagged(classed(figure, "steps")[0], "rect")[0]
+    [steps] = shapes(tagged(classed(figure, "steps")[0], "rect")[0])
     crossings, was_on_steps = 0, False
     for point in along(path):
-        assert all(gap(point, rect) > 3 for rect in barriers), f"Father is in a barrier at {point}"
-        is_on_steps = gap(point, steps) == 0
+        assert all(gap(spot(point), box) > 3 for box in barriers), f"Father is in a barrier at {point}"
+        is_on_steps = gap(spot(point), steps) == 0
         crossings += is_on_steps and not was_on_steps
         was_on_steps = is_on_steps
     assert crossings <= 4, f"Father takes the steps {crossings} times"
@@ -308,24 +290,24 @@ def check_page(page):
     # Each worked-out rate is penciled in at its splash, and then counts as a cricket.
     chart = read_chart(key)
     night = int(re.search(r"chirps (\d+) times", words(key))[1])
-    witnesses = testimony.read_witnesses(figure, crickets)
+    witnesses = star_witnesses.read_witnesses(figure, crickets)
     penciled, workings = dict(crickets), {}
     for witness in witnesses:
         at = witness.own.spill
-        penciled[at], workings[at] = testimony.work_back(witness, crickets, night, chart)
+        penciled[at], workings[at] = star_witnesses.work_back(witness, crickets, night, chart)
 
     places = rank_patches(rings, penciled)
-    route = [min(things, key=lambda name: gap(at, things[name])) for at in places]
+    route = [min(things, key=lambda name: gap(spot(at), things[name])) for at in places]
     assert find_owners(page, figure, places) == route
     rates = [penciled[at] for at in places]
     ages = [chart[rate] for rate in rates]
     hour, minute = map(int, re.search(r"residence, (\d+):(\d+)", words(page)).groups())
     times = ["%d:%02d" % divmod(60 * hour + minute - age, 60) for age in ages]
 
-    testimony.check_grade(grade_of(page), witnesses, crickets, places)
-    testimony.check_key(key, grade_of(page), night, chart, rates)
+    star_witnesses.check_grade(grade_of(page), witnesses, crickets, places)
+    star_witnesses.check_key(key, grade_of(page), night, chart, rates)
     alone = {spill[0]: model_from_key(key, [spill]) for spill in zip(places, ages)}
-    testimony.check_shares(witnesses, {at: lambda point, at=at: alone[at](point) - night for at in alone})
+    star_witnesses.check_shares(witnesses, {at: lambda point, at=at: alone[at](point) - night for at in alone})
 
     check_patches(rings, penciled, places)
     check_heavy_numbers(figure, key, [at for at in places if at not in workings])

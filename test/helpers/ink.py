@@ -2,31 +2,12 @@
 none of the boxes that the program plans with."""
 import math
 import re
-from collections import namedtuple
 
-from pages import SVG
+from .plane import Box, around, grown
+from .svg import SVG
 
-Box = namedtuple("Box", "left top right bottom")
 NUMBER = r"-?(?:\d+\.?\d*|\.\d+)"
 ARGUMENT_COUNTS = {"m": 2, "l": 2, "h": 1, "v": 1, "q": 4, "t": 2, "c": 6, "s": 4, "a": 7}
-
-
-def gap(a, b):
-    return math.hypot(max(a.left - b.right, 0, b.left - a.right),
-                      max(a.top - b.bottom, 0, b.top - a.bottom))
-
-
-def encloses(outer, inner):
-    return around([outer, inner]) == outer
-
-
-def around(boxes):
-    lefts, tops, rights, bottoms = zip(*boxes)
-    return Box(min(lefts), min(tops), max(rights), max(bottoms))
-
-
-def grown(box, margin):
-    return Box(box.left - margin, box.top - margin, box.right + margin, box.bottom + margin)
 
 
 def curve(controls):

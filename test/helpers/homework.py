@@ -2,7 +2,7 @@
 import re
 from collections import namedtuple
 
-from pages import tagged
+from .svg import numbered_items
 
 # The route, rates, ages and times have an item for each spill, oldest first. Crossings are of the steps.
 # There's a working for each spill too, which is None unless the spill is empty.
@@ -100,17 +100,6 @@ METHODS = {
 YES_OR_NO = [blame, testimony]
 EVERY_KIND = {(method.__name__, verdict) for method in METHODS.values()
               for verdict in ([True, False] if method in YES_OR_NO else [None])}
-
-
-def numbered_items(column):
-    """Returns the paragraph after each heavy number."""
-    items = []
-    for text in tagged(column, "text"):
-        if text.get("font-weight") == "bold" and text.text == f"{len(items) + 1}.":
-            items.append([])
-        elif items:
-            items[-1].append(text.text)
-    return [" ".join(lines) for lines in items]
 
 
 def check(exercises, answers, found):

@@ -4,7 +4,7 @@ import re
 from collections import namedtuple
 from fractions import Fraction
 
-from pages import classed, place_of, points, tagged, words
+from .svg import classed, place_of, points, tagged, words
 
 # A share is 1/parts of the warmth of the spill at this place. `other` may be None.
 Share = namedtuple("Share", "spill parts")

@@ -1,5 +1,4 @@
-"""Prints pages with the built program, and finds things in their SVG."""
-import math
+"""Prints pages with the built program, and runs a check on many of them."""
 import os
 import re
 import subprocess
@@ -8,44 +7,12 @@ from concurrent.futures import ProcessPoolExecutor
 from functools import partial
 from xml.etree import ElementTree
 
-SVG = "{http://www.w3.org/2000/svg}"
+from .svg import words
+
 USUAL_PAGE_COUNTS = {4: 150, 5: 60, 6: 60}
 
 # Cases and grades that readers have written in about, besides those that the counts take in.
 REPORTED_CASES = [(2406, 5), (10041, 4), (4000000123, 6)]
-
-
-def classed(node, name):
-    return [child for child in node.iter() if child.get("class") == name]
-
-
-def tagged(node, tag):
-    return list(node.iter(SVG + tag))
-
-
-def words(node):
-    return " ".join(text.text for text in tagged(node, "text"))
-
-
-def numbers(node, *names):
-    return tuple(float(node.get(name)) for name in names)
-
-
-def place_of(drawing):
-    return numbers(tagged(drawing, "use")[0], "x", "y")
-
-
-def points(text):
-    values = [float(value) for value in re.findall(r"-?[\d.]+", text)]
-    return list(zip(values[::2], values[1::2]))
-
-
-def along(path):
-    """Yields points along a line of straight pieces, at most 3 units apart."""
-    for (a, b), (c, d) in zip(path, path[1:]):
-        pieces = int(math.dist((a, b), (c, d)) / 3) + 1
-        for piece in range(pieces + 1):
-            yield (a + (c - a) * piece / pieces, b + (d - b) * piece / pieces)
 
 
 def printed(*options):
