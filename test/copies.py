@@ -3,10 +3,11 @@
 from xml.etree.ElementTree import tostring
 
 from helpers.ink import shapes
+from helpers.layout import check_apart, foot_of, placed
 from helpers.pages import printed
+from helpers.paper import points_per_unit
 from helpers.plane import around
 from helpers.svg import classed, tagged, words
-from proofreader import check_apart, foot_of, placed, points_per_unit
 
 
 def check_copies(*options):

@@ -6,9 +6,9 @@ from concurrent.futures import ProcessPoolExecutor
 from functools import partial
 from itertools import combinations
 
+from helpers.key import read_chart
 from helpers.pages import check_case
 from helpers.svg import classed, numbered_items
-from pupil import read_chart
 
 # The ages are the spills', oldest first. `asks` is the first two words of the yes-or-no question.
 Answers = namedtuple("Answers", "ages asks verdict excuse discussion")

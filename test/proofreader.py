@@ -1,27 +1,14 @@
 #!/usr/bin/env python3
 """Checks that each page can be read, going by where its ink falls. An argument sets how many pages."""
-from itertools import combinations
-
 from helpers.ink import Ink, shapes, transformed
+from helpers.layout import boxes, check_apart, foot_of, placed, within_margins
 from helpers.pages import check_each, grade_of
-from helpers.plane import Box, encloses, gap, grown
-from helpers.svg import SVG, classed, numbers, tagged, words
-
-MARGIN, END_MARGIN = 20, 8
-
-# What Chromium's default margins leave of a sheet of Letter, in points.
-PRINTABLE_WIDTH, PRINTABLE_HEIGHT = 555.75, 735.75
+from helpers.paper import points_per_unit, smallest_above_foot, type_sizes
+from helpers.plane import encloses, gap, grown
+from helpers.svg import SVG, classed, tagged, words
 
 # On Letter, in points, the answers' type and the width of their map may not fall below these.
 SMALLEST_ANSWERS = {4: (5.528, 151.06), 5: (4.950, 135.26), 6: (4.688, 128.10)}
-
-
-def check_apart(named_boxes, place, obstacles=()):
-    for name, box in named_boxes:
-        assert encloses(place, box), f"{name!r} runs out of its place, at {box}"
-        assert all(gap(box, other) > 0 for other in obstacles), f"{name!r} is on something, at {box}"
-    for (name, box), (other_name, other) in combinations(named_boxes, 2):
-        assert gap(box, other) > 0, f"{name!r} runs into {other_name!r}, at {box}"
 
 
 def check_lines(shares, obstacles, ink):
@@ -65,27 +52,6 @@ def check_maps(figure, answers, ink):
     check_apart([(words(door), grown(label, 5))], ink.box(classed(layers, "wall")[0]), fittings)
 
 
-def placed(node, tag):
-    """Returns the words and the box of each such element, in the units of the node's parent."""
-    if node.tag == SVG + tag:
-        return [(node.text, box) for box in shapes(node)]
-    return [(name, transformed(node, box)) for child in node for name, box in placed(child, tag)]
-
-
-def boxes(node, *tags):
-    return [box for tag in tags for _, box in placed(node, tag)]
-
-
-def within_margins(page):
-    width, height = numbers(page, "width", "height")
-    return Box(MARGIN, END_MARGIN, width - MARGIN, height - END_MARGIN)
-
-
-def foot_of(page):
-    key_bottom = max(box.bottom for box in boxes(classed(page, "key")[0], "rect"))
-    return within_margins(page)._replace(top=key_bottom + 20)
-
-
 def check_lettering(page):
     figure, key, exercises, answers = (
         classed(page, name)[0] for name in ["map", "key", "exercises", "answers"])
@@ -114,25 +80,6 @@ def check_lettering(page):
     lines = [(text.text, transformed(answers, shapes(text)[0])) for text in answers.findall(SVG + "text")]
     check_apart([*lines, ("the answer map", answer_frame)], below_key)
     check_apart([letter for letter in placed(answers, "text") if letter not in lines], answer_frame)
-
-
-def points_per_unit(page):
-    width, height = numbers(page, "width", "height")
-    return min(PRINTABLE_WIDTH / width, PRINTABLE_HEIGHT / height)
-
-
-def type_sizes(node):
-    """Returns the size and the words of each line of type, in the units of the node's parent."""
-    if node.tag == SVG + "text":
-        return [(float(node.get("font-size")), node.text)]
-    unit = transformed(node, Box(0, 0, 0, 1))
-    return [(size * (unit.bottom - unit.top), text) for child in node for size, text in type_sizes(child)]
-
-
-def smallest_above_foot(page):
-    """Returns the size in points on Letter, and the words."""
-    size, text = min(line for node in page if node.get("class") != "answers" for line in type_sizes(node))
-    return size * points_per_unit(page), text
 
 
 def check_print(page):

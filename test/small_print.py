@@ -8,7 +8,7 @@ import zlib
 from pathlib import Path
 from xml.etree import ElementTree
 
-from proofreader import smallest_above_foot
+from helpers.paper import smallest_above_foot
 
 
 def print_on_letter(*options):
