@@ -2,11 +2,11 @@
 import re
 from collections import namedtuple
 
+from .solver import Solution
 from .svg import numbered_items
 
-# The route, rates, ages and times have an item for each spill, oldest first. Crossings are of the steps.
-# There's a working for each spill too, which is None unless the spill is empty.
-Findings = namedtuple("Findings", "things route rates ages times crossings workings")
+# The solution, with the map's objects and the number of times that Father takes the steps.
+Findings = namedtuple("Findings", [*Solution._fields, "things", "crossings"])
 
 # How a joke may speak of an object, besides by its label.
 ALLUSIONS = {"garden hose": "loop of hose"}

@@ -21,6 +21,10 @@ def read_chart(key):
     return minutes
 
 
+def read_night_rate(key):
+    return int(re.search(r"chirps (\d+) times", words(key))[1])
+
+
 def measure_foot(key):
     """Returns the length of a foot on the map, by the key's scale bar and its ticks."""
     [scale] = classed(key, "scale")
