@@ -15,9 +15,12 @@ USUAL_PAGE_COUNTS = {4: 150, 5: 60, 6: 60}
 REPORTED_CASES = [(2406, 5), (10041, 4), (4000000123, 6)]
 
 
+def svg_of(*options):
+    return subprocess.check_output([os.environ["PROGRAM"], *map(str, options)], timeout=60)
+
+
 def printed(*options):
-    command = [os.environ["PROGRAM"], *map(str, options)]
-    return ElementTree.fromstring(subprocess.check_output(command, timeout=60))
+    return ElementTree.fromstring(svg_of(*options))
 
 
 def grade_of(page):
