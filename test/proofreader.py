@@ -3,12 +3,16 @@
 from helpers.ink import Ink, shapes, transformed
 from helpers.layout import boxes, check_apart, foot_of, placed, within_margins
 from helpers.pages import check_each, grade_of
-from helpers.paper import points_per_unit, smallest_above_foot, type_sizes
+from helpers.paper import PRINTABLE_HEIGHT, points_per_unit, smallest_above_foot, type_sizes
 from helpers.plane import encloses, gap, grown
 from helpers.svg import SVG, classed, tagged, words
 
-# On Letter, in points, the answers' type and the width of their map may not fall below these.
-SMALLEST_ANSWERS = {4: (5.528, 151.06), 5: (4.950, 135.26), 6: (4.688, 128.10)}
+# The answers mustn't print smaller than they did in the book's first layout. At grade 4 that had type
+# 13 units tall and a map 355.2 wide, on a page of 1730 units that filled the printable height. So
+# these come to 5.53 and 151.06 points. The harder grades have more answers, and may go down to 5.
+FIRST_LAYOUT_SCALE = PRINTABLE_HEIGHT / 1730
+LEAST_ANSWER_TYPE = {4: 13 * FIRST_LAYOUT_SCALE, 5: 5, 6: 5}
+LEAST_ANSWER_MAP = 355.2 * FIRST_LAYOUT_SCALE
 
 
 def check_lines(shares, obstacles, ink):
@@ -87,11 +91,11 @@ def check_print(page):
     assert size >= 7, f"{text!r} prints at {size:.1f} points"
 
     [answers] = classed(page, "answers")
-    least_type, least_width = SMALLEST_ANSWERS[grade_of(page)]
+    least_type = LEAST_ANSWER_TYPE[grade_of(page)]
     size, text = min(line for node in answers.findall(SVG + "text") for line in type_sizes(node))
     assert size * points_per_unit(page) >= least_type, f"the answer {text!r} is too small"
     frame = boxes(answers, "rect")[-1]
-    assert (frame.right - frame.left) * points_per_unit(page) >= least_width, "the answer map shrank"
+    assert (frame.right - frame.left) * points_per_unit(page) >= LEAST_ANSWER_MAP, "the answer map shrank"
 
 
 def check_page(page):

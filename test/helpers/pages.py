@@ -11,8 +11,8 @@ from .svg import words
 
 USUAL_PAGE_COUNTS = {4: 150, 5: 60, 6: 60}
 
-# Cases and grades that readers have written in about, besides those that the counts take in.
-REPORTED_CASES = [(2406, 5), (10041, 4), (4000000123, 6)]
+# The counts take in only small case numbers, so some larger ones are read too, up to the highest.
+LARGE_SEEDS = [2406, 10041, 4000000123, 2**32 - 1]
 
 
 def svg_of(*options):
@@ -40,6 +40,6 @@ def check_case(check, case):
 def check_each(check):
     """Returns what `check` says of each page. The script's argument can ask for more at each grade."""
     cases = [(seed, grade) for grade, usual in USUAL_PAGE_COUNTS.items()
-             for seed in [*range(max([usual, *map(int, sys.argv[1:])])), 2**32 - 1]] + REPORTED_CASES
+             for seed in [*range(max([usual, *map(int, sys.argv[1:])])), *LARGE_SEEDS]]
     with ProcessPoolExecutor(4) as pool:
         return list(pool.map(partial(check_case, check), cases))
