@@ -17,7 +17,7 @@ const label_style = Style { face: :italic, size: label_size, anchor: :middle }
 
 // A cricket in a spill shows its mood, by how many chirps it makes above the night's rate. It's
 // drowsy in a spill that's 14 minutes old or more. The latest spill has to be shrill, and may be
-// three minutes old, which gives 117.
+// three minutes old, so `shrill_above` has to stay under that age's 117.
 const drowsy_below = 40
 const shrill_above = 100
 
